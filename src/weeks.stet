@@ -1,0 +1,63 @@
+// A week of time slots, each of which is empty or holds the name of a paint.
+
+pub const minutes_per_day = 24 * 60
+
+pub table Day | short_name: Str {
+  monday      | "Mon"
+  tuesday     | "Tue"
+  wednesday   | "Wed"
+  thursday    | "Thu"
+  friday      | "Fri"
+  saturday    | "Sat"
+  sunday      | "Sun"
+}
+
+// A slot's length has to divide the day, so that each day has the same slots.
+pub type SlotMinutes = Int where 1 <= it <= minutes_per_day and minutes_per_day % it == 0
+
+// One slot of one day. Slot 0 starts at midnight.
+pub data Cell { day: Day, slot: Size }
+
+// The slots run from Monday's first to Sunday's last, and a position among them is an "index".
+pub type Week { pub readonly slot_minutes: SlotMinutes, internal slots: List<Text?> }
+  where slots.size == 7 * (minutes_per_day / slot_minutes)
+
+pub Week is Equal
+
+pub fn Week.empty(slot_minutes: SlotMinutes) -> Week {
+  claim result.slot_minutes == slot_minutes
+  claim every slot in result.slots { slot is none }
+
+  Week { slot_minutes, slots: List.filled(7 * (minutes_per_day / slot_minutes), none) }
+}
+
+pub fn Week.slots_per_day(self) -> Size { minutes_per_day / @slot_minutes }
+
+pub fn Week.has(self, cell: Cell) -> Bool { cell.slot < @slots_per_day() }
+
+// Returns the name of the cell's paint, or none if it's empty.
+pub fn Week.get(self, cell: Cell) -> Text? {
+  require @has(cell)
+
+  @slots[@index_of(cell)]
+}
+
+// Returns a day's slots, from midnight on.
+pub fn Week.day(self, day: Day) -> [Text?] {
+  first = Int(day) * @slots_per_day()
+  @slots[first..first + @slots_per_day()]
+}
+
+internal fn Week.index_of(self, cell: Cell) -> Size {
+  require @has(cell)
+  claim result < @slots.size
+
+  Int(cell.day) * @slots_per_day() + cell.slot
+}
+
+internal fn Week.cell_at(self, index: Size) -> Cell {
+  require index < @slots.size
+  claim @has(result) and @index_of(result) == index
+
+  Cell { day: Day.all[index / @slots_per_day()], slot: index % @slots_per_day() }
+}

@@ -1,0 +1,14 @@
+test "a slot's length has to divide the day" {
+  expect SlotMinutes.of(each(1, 15, 90, 1440)) is not none
+  expect SlotMinutes.of(each(-30, 0, 7, 2880)) is none
+}
+
+test "a cell is found in its own day" {
+  var week = Week.empty(360)
+  week.slots[5] = "open"
+  expect week.get(Cell { day: :tuesday, slot: 1 }) == "open"
+  expect week.day(:tuesday).map(slot => slot is not none) == [false, true, false, false]
+  expect week.day(:monday).all(slot => slot is none)
+  expect week.cell_at(27) == Cell { day: :sunday, slot: 3 }
+  expect not week.has(Cell { day: :monday, slot: 4 })
+}
