@@ -1,0 +1,112 @@
+// Turns one day's slots into spans of minutes, and back.
+
+import ./weeks { SlotMinutes, minutes_per_day }
+
+// Minutes since midnight. 1440 is the midnight that ends the day.
+pub type Minute = Int where 0 <= it <= minutes_per_day
+
+// Paint from `start` up to `end`, within one day.
+pub data Span { start: Minute, end: Minute, paint: Text } where start < end
+
+// Lists the day's stretches of paint in order, each as long as it can be.
+pub fn from_slots(slots: [Text?], slot_minutes: SlotMinutes) -> List<Span> {
+  require slots.size * slot_minutes <= minutes_per_day
+  claim describes(result, slots, slot_minutes)
+
+  var spans = List<Span>(), first = 0
+  while first < slots.size {
+    invariant 0 <= first <= slots.size
+    invariant every span in spans { is_true_of(span, slots, slot_minutes) }
+    invariant every slot in 0..first {
+      slots[slot] is none or any span in spans { covers(span, slot, slot_minutes) }
+    }
+
+    decreases slots.size - first
+
+    end = end_of_stretch(slots, first)
+    if slots[first] is some(paint) {
+      spans.push(Span { start: first * slot_minutes, end: end * slot_minutes, paint })
+    }
+
+    first = end
+  }
+
+  spans
+}
+
+fn end_of_stretch(slots: [Text?], first: Size) -> Size {
+  require first < slots.size
+  claim first < result <= slots.size
+  claim every slot in first..result { slots[slot] == slots[first] }
+
+  for slot in first + 1..slots.size {
+    if slots[slot] != slots[first] { return slot }
+  }
+
+  slots.size
+}
+
+// Why a span can't be put on a day's slots. Rounding it, or choosing between two paints, would
+// silently change someone's hours.
+pub type Misfit = between_slots(Span) | overlaps_other_paint(Span)
+
+// The spans may come in any order, and those of one paint may overlap.
+pub fn to_slots(spans: [Span], slot_minutes: SlotMinutes) -> List<Text?> fails Misfit {
+  claim if succeeds { result.size == minutes_per_day / slot_minutes }
+  claim if succeeds { describes(spans, result, slot_minutes) }
+  claim fails == not fit_together(spans, slot_minutes)
+
+  var slots = List<Text?>.filled(minutes_per_day / slot_minutes, none)
+  for at, span in spans {
+    invariant slots.size == minutes_per_day / slot_minutes
+    invariant describes(spans[..at], slots, slot_minutes)
+
+    if span.start % slot_minutes != 0 or span.end % slot_minutes != 0 { fail :between_slots(span) }
+
+    first = span.start / slot_minutes
+    end = span.end / slot_minutes
+    for slot in first..end {
+      if slots[slot] is some(paint) and paint != span.paint { fail :overlaps_other_paint(span) }
+    }
+
+    for slot in first..end { slots[slot] = span.paint }
+  }
+
+  slots
+}
+
+pub spec fn covers(span: Span, slot: Int, slot_minutes: SlotMinutes) -> Bool {
+  span.start / slot_minutes <= slot < span.end / slot_minutes
+}
+
+pub spec fn is_whole_slots(span: Span, slot_minutes: SlotMinutes) -> Bool {
+  span.start % slot_minutes == 0 and span.end % slot_minutes == 0
+}
+
+pub spec fn is_true_of(span: Span, slots: [Text?], slot_minutes: SlotMinutes) -> Bool {
+  is_whole_slots(span, slot_minutes) and every slot in 0..slots.size {
+    if covers(span, slot, slot_minutes) { slots[slot] is some(paint) and paint == span.paint }
+  }
+}
+
+// The spans cover exactly the painted slots, each with its own paint.
+pub spec fn describes(spans: [Span], slots: [Text?], slot_minutes: SlotMinutes) -> Bool {
+  (every span in spans { is_true_of(span, slots, slot_minutes) }) and every slot in 0..slots.size {
+    slots[slot] is none or any span in spans { covers(span, slot, slot_minutes) }
+  }
+}
+
+pub spec fn fit_together(spans: [Span], slot_minutes: SlotMinutes) -> Bool {
+  (every span in spans { is_whole_slots(span, slot_minutes) }) and every a in spans {
+    every b in spans {
+      every slot in 0..minutes_per_day / slot_minutes {
+        if covers(a, slot, slot_minutes) and covers(b, slot, slot_minutes) { a.paint == b.paint }
+      }
+    }
+  }
+}
+
+pub proof fn reads_back(slots: [Text?], slot_minutes: SlotMinutes) {
+  require slots.size == minutes_per_day / slot_minutes
+  claim to_slots(from_slots(slots, slot_minutes), slot_minutes) == slots
+}
