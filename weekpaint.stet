@@ -3,9 +3,18 @@
 
 pub module
 
+import ./src/spans
+import ./src/summaries
 import ./src/weeks
 
 pub type Day = weeks.Day
 pub type Cell = weeks.Cell
 pub type SlotMinutes = weeks.SlotMinutes
 pub type Week = weeks.Week
+
+pub type Minute = spans.Minute
+pub type Span = spans.Span
+pub type Misfit = spans.Misfit
+pub type Group = summaries.Group
+pub type Summary = summaries.Summary
+pub type SummaryError = summaries.SummaryError

@@ -110,3 +110,8 @@ pub proof fn reads_back(slots: [Text?], slot_minutes: SlotMinutes) {
   require slots.size == minutes_per_day / slot_minutes
   claim to_slots(from_slots(slots, slot_minutes), slot_minutes) == slots
 }
+
+pub proof fn describes_one_day(spans: [Span], a: [Text?], b: [Text?], slot_minutes: SlotMinutes) {
+  require a.size == b.size, describes(spans, a, slot_minutes), describes(spans, b, slot_minutes)
+  claim a == b
+}

@@ -48,6 +48,15 @@ pub fn Week.day(self, day: Day) -> [Text?] {
   @slots[first..first + @slots_per_day()]
 }
 
+internal fn Week.set_day(edit self, day: Day, slots: [Text?]) {
+  require slots.size == @slots_per_day()
+  claim @slot_minutes == old @slot_minutes
+  claim @day(day) == slots
+  claim every other: Day { other == day or @day(other) == (old self).day(other) }
+
+  for slot, paint in slots { @slots[@index_of(Cell { day, slot })] = paint }
+}
+
 internal fn Week.index_of(self, cell: Cell) -> Size {
   require @has(cell)
   claim result < @slots.size
@@ -60,4 +69,14 @@ internal fn Week.cell_at(self, index: Size) -> Cell {
   claim @has(result) and @index_of(result) == index
 
   Cell { day: Day.all[index / @slots_per_day()], slot: index % @slots_per_day() }
+}
+
+internal proof fn equal_by_days(a: Week, b: Week) {
+  require a.slot_minutes == b.slot_minutes, every day: Day { a.day(day) == b.day(day) }
+  claim a == b
+
+  prove every index in 0..a.slots.size { a.slots[index] == b.slots[index] } by {
+    cell = a.cell_at(index)
+    prove a.day(cell.day)[cell.slot] == b.day(cell.day)[cell.slot]
+  }
 }

@@ -1,0 +1,118 @@
+// The compact form of a week, in which days that match are listed together.
+
+import json { Json }
+import ./spans { Span }
+import ./weeks { Cell, Day, SlotMinutes, Week }
+
+// Days that have the same hours. If they have no paint, there are no spans.
+pub data Group { days: List<Day>, spans: List<Span> }
+
+// A summary is in minutes and names, so it outlives a change to the slot size or to the order of
+// the paints.
+pub data Summary is Json { groups: List<Group> }
+
+pub type SummaryError =
+  // A day's second group might be meant to add to its first or to replace it.
+  | repeated_day(Day)
+  | misfit(Day, spans.Misfit)
+
+// Each day is in one group, and the groups are in the order of their first days, from Monday.
+pub fn Summary.of(week: Week) -> Summary {
+  claim every day: Day { result.groups.count(group => group.days.has(day)) == 1 }
+  claim every group in result.groups {
+    every day in group.days {
+      group.spans == spans.from_slots(week.day(day), week.slot_minutes)
+    }
+  }
+
+  claim every group in result.groups {
+    every day in group.days {
+      every other: Day { group.days.has(other) == (week.day(other) == week.day(day)) }
+    }
+  }
+
+  var groups = List<Group>()
+  for at, day in Day.all {
+    invariant every other: Day {
+      groups.count(group => group.days.has(other)) <= 1
+        and (Int(other) >= at or groups.count(group => group.days.has(other)) == 1)
+    }
+
+    if groups.any(group => group.days.has(day)) { continue }
+
+    prove every other: Day {
+      if week.day(other) == week.day(day) {
+        every group in groups { not group.days.has(other) }
+      }
+    }
+
+    groups.push(Group {
+      days: Day.all.filter(other => week.day(other) == week.day(day)),
+      spans: spans.from_slots(week.day(day), week.slot_minutes),
+    })
+  }
+
+  Summary { groups }
+}
+
+// A day that's in no group is empty.
+pub fn Summary.spans_on(self, day: Day) -> [Span] {
+  group = @groups.first_where(group => group.days.has(day)) else return []
+  group.spans
+}
+
+pub fn Summary.expand(self, slot_minutes: SlotMinutes) -> Week fails SummaryError {
+  claim succeeds == (every day: Day { @is_usable_on(day, slot_minutes) })
+  claim if succeeds { result.slot_minutes == slot_minutes }
+  claim if succeeds {
+    every day: Day {
+      spans.describes(@spans_on(day), result.day(day), slot_minutes)
+    }
+  }
+
+  var week = Week.empty(slot_minutes)
+  for at, day in Day.all {
+    invariant week.slot_minutes == slot_minutes
+    invariant every done: Day {
+      if Int(done) < at {
+        @is_usable_on(done, slot_minutes)
+          and spans.describes(@spans_on(done), week.day(done), slot_minutes)
+      }
+    }
+
+    if @groups.count(group => group.days.has(day)) > 1 { fail :repeated_day(day) }
+
+    slots = spans.to_slots(@spans_on(day), slot_minutes) catch misfit { fail :misfit(day, misfit) }
+    week.set_day(day, slots)
+  }
+
+  week
+}
+
+pub spec fn Summary.is_usable_on(self, day: Day, slot_minutes: SlotMinutes) -> Bool {
+  @groups.count(group => group.days.has(day)) <= 1
+    and spans.fit_together(@spans_on(day), slot_minutes)
+}
+
+pub proof fn expands_back(week: Week) {
+  claim Summary.of(week).expand(week.slot_minutes) == week
+
+  summary = Summary.of(week)
+  prove every day: Day {
+    spans.describes(summary.spans_on(day), week.day(day), week.slot_minutes)
+  }
+
+  prove every day: Day { summary.is_usable_on(day, week.slot_minutes) }
+  if summary.expand(week.slot_minutes) returns expanded {
+    prove every day: Day { expanded.day(day) == week.day(day) } by {
+      spans.describes_one_day(
+        summary.spans_on(day),
+        expanded.day(day),
+        week.day(day),
+        week.slot_minutes,
+      )
+    }
+
+    weeks.equal_by_days(expanded, week)
+  }
+}
