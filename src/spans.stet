@@ -1,12 +1,21 @@
 // Turns one day's slots into spans of minutes, and back.
 
+import json { Json }
 import ./weeks { SlotMinutes, minutes_per_day }
 
 // Minutes since midnight. 1440 is the midnight that ends the day.
 pub type Minute = Int where 0 <= it <= minutes_per_day
 
 // Paint from `start` up to `end`, within one day.
-pub data Span { start: Minute, end: Minute, paint: Text } where start < end
+pub data Span is Json { start: Minute, end: Minute, paint: Text } where start < end
+
+pub Span is Shown {
+  fn text(self) -> Text { "{clock_time(@start)}-{clock_time(@end)} {@paint}" }
+}
+
+pub fn clock_time(minute: Minute) -> Text {
+  "{(minute / 60).zero_pad(2)}:{(minute % 60).zero_pad(2)}"
+}
 
 // Lists the day's stretches of paint in order, each as long as it can be.
 pub fn from_slots(slots: [Text?], slot_minutes: SlotMinutes) -> List<Span> {

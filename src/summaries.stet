@@ -16,6 +16,34 @@ pub type SummaryError =
   | repeated_day(Day)
   | misfit(Day, spans.Misfit)
 
+// Writes a line for each group that has paint, such as "Mon-Wed, Fri: 09:00-17:00 open".
+pub fn Summary.lines(self) -> List<Text> {
+  @groups.filter(group => not group.spans.is_empty()).map(group => {
+    "{day_ranges(group.days)}: {group.spans.map(span => "{span}").join(", ")}"
+  })
+}
+
+fn day_ranges(days: [Day]) -> Text {
+  stretches = Day.all.split_where(day => not days.has(day))
+  stretches
+    .filter_map(stretch => {
+      first = try stretch.first()
+      last = try stretch.last()
+      if first == last { "{first.short_name}" } else { "{first.short_name}-{last.short_name}" }
+    })
+    .join(", ")
+}
+
+SummaryError is Shown {
+  fn text(self) -> Text {
+    match self {
+      :repeated_day(day) => "{day.short_name} is in more than one group"
+      :misfit(day, :between_slots(span)) => "{day.short_name} {span} starts or ends inside a slot"
+      :misfit(day, :overlaps_other_paint(span)) => "{day.short_name} {span} overlaps another paint"
+    }
+  }
+}
+
 // Each day is in one group, and the groups are in the order of their first days, from Monday.
 pub fn Summary.of(week: Week) -> Summary {
   claim every day: Day { result.groups.count(group => group.days.has(day)) == 1 }

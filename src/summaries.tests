@@ -35,3 +35,19 @@ test "a summary is saved as JSON" {
   expect picture_of(json.decode<Summary>(saved).expand(360)) == picture
   expect json.try_decode<Summary>(saved.replace("720", each("360", "0", "1441"))) is none
 }
+
+test "the lines join neighboring days, and leave out empty ones" {
+  expect Summary.of(week_of(".a.. .a.. .a.. b.aa .a.. .... .a..")).lines()
+    == ["Mon-Wed, Fri, Sun: 06:00-12:00 a", "Thu: 00:00-06:00 b, 12:00-24:00 a"]
+  expect Summary.of(week_of("a a a a a a a")).lines() == ["Mon-Sun: 00:00-24:00 a"]
+  expect Summary.of(Week.empty(60)).lines().is_empty()
+}
+
+test "an error says where the summary is wrong" {
+  span = Span { start: 545, end: 600, paint: "a" }
+  expect "{SummaryError.repeated_day(:friday)}" == "Fri is in more than one group"
+  expect "{SummaryError.misfit(:monday, :between_slots(span))}"
+    == "Mon 09:05-10:00 a starts or ends inside a slot"
+  expect "{SummaryError.misfit(:monday, :overlaps_other_paint(span))}"
+    == "Mon 09:05-10:00 a overlaps another paint"
+}
