@@ -12,6 +12,9 @@ pub table Day | short_name: Str {
   sunday      | "Sun"
 }
 
+// Returns the day that's this many days on, going around the week's end.
+pub fn Day.plus(self, days: Size) -> Day { Day.all[(Int(self) + days) % 7] }
+
 // A slot's length has to divide the day, so that each day has the same slots.
 pub type SlotMinutes = Int where 1 <= it <= minutes_per_day and minutes_per_day % it == 0
 
@@ -69,6 +72,49 @@ internal fn Week.cell_at(self, index: Size) -> Cell {
   claim @has(result) and @index_of(result) == index
 
   Cell { day: Day.all[index / @slots_per_day()], slot: index % @slots_per_day() }
+}
+
+internal fn Week.holds(self, index: Size, paint: Str) -> Bool {
+  require index < @slots.size
+
+  @slots[index] is some(name) and name == paint
+}
+
+// Returns the index that's this many slots on, going around the week's end.
+internal fn Week.later(self, index: Size, steps: Size) -> Size {
+  require index < @slots.size, steps <= @slots.size
+  claim result < @slots.size and result == (index + steps) % @slots.size
+
+  if index + steps < @slots.size { index + steps } else { index + steps - @slots.size }
+}
+
+internal fn Week.previous(self, index: Size) -> Size {
+  require index < @slots.size
+
+  @later(index, @slots.size - 1)
+}
+
+// Counts the day's slots that differ from the slot before, which at midnight is the last one of the
+// day before.
+pub fn Week.changes_on(self, day: Day) -> Size {
+  claim result == range_list(0, @slots_per_day()).count(slot => @changes_at(day, slot))
+
+  var changes = 0
+  for slot in 0..@slots_per_day() {
+    invariant changes == range_list(0, slot).count(earlier => @changes_at(day, earlier))
+
+    index = @index_of(Cell { day, slot })
+    if @slots[index] != @slots[@previous(index)] { changes += 1 }
+  }
+
+  changes
+}
+
+pub spec fn Week.changes_at(self, day: Day, slot: Int) -> Bool {
+  if not (0 <= slot < @slots_per_day()) { return false }
+
+  before = if slot > 0 { @day(day)[slot - 1] } else { @day(day.plus(6))[@slots_per_day() - 1] }
+  @day(day)[slot] != before
 }
 
 internal proof fn equal_by_days(a: Week, b: Week) {

@@ -1,3 +1,5 @@
+import ./pictures { week_of }
+
 test "a slot's length has to divide the day" {
   expect SlotMinutes.of(each(1, 15, 90, 1440)) is not none
   expect SlotMinutes.of(each(-30, 0, 7, 2880)) is none
@@ -11,4 +13,9 @@ test "a cell is found in its own day" {
   expect week.day(:monday).all(slot => slot is none)
   expect week.cell_at(27) == Cell { day: :sunday, slot: 3 }
   expect not week.has(Cell { day: :monday, slot: 4 })
+}
+
+test "a change at midnight belongs to the day that starts" {
+  week = week_of(".ab. ...a .... ...a aaaa a... ...b")
+  expect Day.all.map(day => week.changes_on(day)) == [4, 1, 1, 1, 0, 1, 1]
 }

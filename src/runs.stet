@@ -1,0 +1,65 @@
+// Runs of paint. The week repeats, so a run goes on across midnight and from Sunday into Monday.
+
+import ./weeks { Week, minutes_per_day }
+
+// A run can't be longer than the week.
+pub type RunMinutes = Int where 0 <= it <= 7 * minutes_per_day
+
+// A kind of paint. With slots of 30 minutes, a minimum of 45 takes two slots.
+pub data Paint { name: Text, min_minutes: RunMinutes = 0 }
+
+// `length` slots from the index `start`, which may go around the week's end.
+pub data Run { start: Size, length: Size }
+
+// Lists the runs of this paint that are shorter than its minimum.
+pub fn slivers(week: Week, paint: Paint) -> List<Run> {
+  claim result.is_empty() == has_no_sliver(week, paint)
+  claim every run in result {
+    run.start < week.slots.size and 1 <= run.length <= week.slots.size
+  }
+
+  var found = List<Run>()
+  for start in 0..week.slots.size {
+    invariant found.is_empty()
+      == every earlier in 0..start { not starts_sliver(week, earlier, paint) }
+
+    if not week.holds(start, paint.name) or week.holds(week.previous(start), paint.name) {
+      continue
+    }
+
+    length = length_from(week, start, paint.name)
+    if length * week.slot_minutes < paint.min_minutes { found.push(Run { start, length }) }
+  }
+
+  found
+}
+
+fn length_from(week: Week, start: Size, paint: Str) -> Size {
+  require start < week.slots.size
+  claim result <= week.slots.size
+  claim every steps in 0..result { week.holds(week.later(start, steps), paint) }
+  claim result == week.slots.size or not week.holds(week.later(start, result), paint)
+
+  for steps in 0..week.slots.size {
+    if not week.holds(week.later(start, steps), paint) { return steps }
+  }
+
+  week.slots.size
+}
+
+// The paint begins at this slot, and some slot within its minimum length from there lacks it.
+pub spec fn starts_sliver(week: Week, start: Int, paint: Paint) -> Bool {
+  require 0 <= start < week.slots.size
+
+  size = week.slots.size
+  week.slots[start] == paint.name
+    and week.slots[(start + size - 1) % size] != paint.name
+    and any steps in 0..size {
+      steps * week.slot_minutes < paint.min_minutes
+        and week.slots[(start + steps) % size] != paint.name
+    }
+}
+
+pub spec fn has_no_sliver(week: Week, paint: Paint) -> Bool {
+  every start in 0..week.slots.size { not starts_sliver(week, start, paint) }
+}
