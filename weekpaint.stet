@@ -3,6 +3,8 @@
 
 pub module
 
+import ./src/limits
+import ./src/runs
 import ./src/spans
 import ./src/summaries
 import ./src/weeks
@@ -18,3 +20,10 @@ pub type Misfit = spans.Misfit
 pub type Group = summaries.Group
 pub type Summary = summaries.Summary
 pub type SummaryError = summaries.SummaryError
+
+pub type RunMinutes = runs.RunMinutes
+pub type Paint = runs.Paint
+pub type Paints = limits.Paints
+pub type BlockedTime = limits.BlockedTime
+pub type Rules = limits.Rules
+pub type Violation = limits.Violation

@@ -1,0 +1,106 @@
+// What the developer decides: the slot size, the kinds of paint and the limits on a week.
+
+import ./runs { Paint }
+import ./spans { Minute }
+import ./weeks { Cell, Day, SlotMinutes, Week, minutes_per_day }
+
+// A time on each of `days` that can't be changed. If `end` is before `start`, it ends on the next
+// day. The two can't be equal, since that could mean no time or all day.
+pub data BlockedTime { days: List<Day>, start: Minute = 0, end: Minute = minutes_per_day }
+  where start != end and start < minutes_per_day
+
+pub type Paints = List<Paint> where not it.is_empty() and has_distinct_names(it)
+
+fn has_distinct_names(paints: [Paint]) -> Bool {
+  paints.all(paint => paints.count(other => other.name == paint.name) == 1)
+}
+
+pub data Rules {
+  slot_minutes: SlotMinutes,
+  paints: Paints,
+  blocked: List<BlockedTime> = [],
+  max_daily_changes: Size? = none,
+}
+
+// A way in which a week breaks the rules.
+pub type Violation =
+  | unknown_paint(name: Text)
+  | too_short(paint: Paint, day: Day, start: Minute)
+  | too_many_changes(day: Day, limit: Size)
+
+Violation is Shown {
+  fn text(self) -> Text {
+    match self {
+      :unknown_paint(name) => "there's no paint named {name}"
+      :too_short(paint, day, start) => "{paint.name} from {day.short_name} {spans.clock_time(start)} would last less than {paint.min_minutes} minutes"
+      :too_many_changes(day, limit) =>
+        "{day.short_name} would have more than {limit.with_noun("change", "changes")}"
+    }
+  }
+}
+
+// A slot is blocked if any part of it is.
+pub fn Rules.is_blocked(self, cell: Cell) -> Bool {
+  require cell.slot < minutes_per_day / @slot_minutes
+  claim result == any time in @blocked {
+    any minute in cell.slot * @slot_minutes..(cell.slot + 1) * @slot_minutes {
+      time.includes(cell.day, minute)
+    }
+  }
+
+  start = cell.slot * @slot_minutes
+  @blocked.any(time => time.overlaps(cell.day, start, start + @slot_minutes))
+}
+
+fn BlockedTime.overlaps(self, day: Day, start: Minute, end: Minute) -> Bool {
+  require start < end
+  claim result == any minute in start..end { @includes(day, minute) }
+
+  // If the two share any minute, they share the start of one of them.
+  prove if @includes(day, start) or (start < @start < end and @includes(day, @start)) {
+    any minute in start..end { @includes(day, minute) }
+  }
+
+  if @start < @end { return @days.has(day) and start < @end and @start < end }
+
+  (@days.has(day) and @start < end) or (@days.has(day.plus(6)) and start < @end)
+}
+
+pub spec fn BlockedTime.includes(self, day: Day, minute: Int) -> Bool {
+  end = if @start < @end { @end } else { @end + minutes_per_day }
+  (@days.has(day) and @start <= minute < end)
+    or (@days.has(day.plus(6)) and minute + minutes_per_day < end)
+}
+
+// Returns the first way in which the week breaks these rules, if it does.
+pub fn Rules.violation(self, week: Week) -> Violation? {
+  claim (result is none) == @allow(week)
+
+  for slot in week.slots {
+    if slot is some(name) and not @paints.any(paint => paint.name == name) {
+      return :unknown_paint(name)
+    }
+  }
+
+  for paint in @paints {
+    sliver = runs.slivers(week, paint).first() else continue
+    cell = week.cell_at(sliver.start)
+    return :too_short(paint, cell.day, cell.slot * week.slot_minutes)
+  }
+
+  limit = try @max_daily_changes
+  day = try Day.all.first_where(day => week.changes_on(day) > limit)
+  :too_many_changes(day, limit)
+}
+
+pub spec fn Rules.allow(self, week: Week) -> Bool {
+  (every slot in week.slots {
+    if slot is some(name) {
+      any paint in @paints { paint.name == name }
+    }
+  })
+    and (every paint in @paints { runs.has_no_sliver(week, paint) })
+    and (if @max_daily_changes is some(limit) {
+      every day: Day { week.changes_on(day) <= limit }
+    })
+}

@@ -1,0 +1,46 @@
+import ./pictures { week_of }
+
+const long = Paint { name: "a", min_minutes: 12 * 60 }
+
+const rules = Rules {
+  slot_minutes: 6 * 60,
+  paints: [long, Paint { name: "b" }],
+  max_daily_changes: 2,
+}
+
+fn blocked_by(time: BlockedTime) -> Text {
+  blocking = Rules { ..rules, blocked: [time] }
+  Day.all
+    .map(day => {
+      List
+        .filled_by(4, slot => if blocking.is_blocked(Cell { day, slot }) { "#" } else { "." })
+        .join("")
+    })
+    .join(" ")
+}
+
+test blocked_by {
+  BlockedTime { days: [:tuesday, :sunday] }              => ".... #### .... .... .... .... ####"
+  BlockedTime { days: [:monday], start: 360, end: 720 }  => ".#.. .... .... .... .... .... ...."
+  BlockedTime { days: [:monday], start: 359, end: 721 }  => "###. .... .... .... .... .... ...."
+  BlockedTime { days: [:sunday], start: 1080, end: 360 } => "#... .... .... .... .... .... ...#"
+  BlockedTime { days: [:monday], start: 1080, end: 0 }   => "...# .... .... .... .... .... ...."
+  BlockedTime { days: [] }                               => ".... .... .... .... .... .... ...."
+}
+
+fn verdict(picture: Str) -> Text {
+  if rules.violation(week_of(picture)) is some(violation) { "{violation}" } else { "allowed" }
+}
+
+test verdict {
+  "a... .b.. .aa. .... .... .... ...a" => "allowed"
+  ".... .c.."                          => "there's no paint named c"
+  ".... ..a."                          => "a from Tue 12:00 would last less than 720 minutes"
+  ".... .... .b.b"                     => "Wed would have more than 2 changes"
+  ".b.. .... .... .... .... .... ...b" => "Mon would have more than 2 changes"
+}
+
+test "there has to be a paint, and each has its own name" {
+  expect Paints.of([]) is none
+  expect Paints.of([long, Paint { name: "a" }]) is none
+}
