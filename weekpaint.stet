@@ -3,7 +3,9 @@
 
 pub module
 
+import ./src/edits
 import ./src/limits
+import ./src/painters
 import ./src/runs
 import ./src/spans
 import ./src/summaries
@@ -27,3 +29,9 @@ pub type Paints = limits.Paints
 pub type BlockedTime = limits.BlockedTime
 pub type Rules = limits.Rules
 pub type Violation = limits.Violation
+
+pub type Painter = painters.Painter
+pub type Stroke = painters.Stroke
+pub type Action = edits.Action
+pub type Block = edits.Block
+pub type Preview = edits.Preview

@@ -20,7 +20,14 @@ pub data Rules {
   paints: Paints,
   blocked: List<BlockedTime> = [],
   max_daily_changes: Size? = none,
+  // The grid's first column, which decides what days lie between a stroke's two ends.
+  first_day: Day = :monday,
 }
+
+pub fn Rules.column_of(self, day: Day) -> Size { (Int(day) + 7 - Int(@first_day)) % 7 }
+
+// Lists the days in the order that the grid shows them.
+pub fn Rules.columns(self) -> List<Day> { List.filled_by(7, column => @first_day.plus(column)) }
 
 // A way in which a week breaks the rules.
 pub type Violation =
@@ -103,4 +110,12 @@ pub spec fn Rules.allow(self, week: Week) -> Bool {
     and (if @max_daily_changes is some(limit) {
       every day: Day { week.changes_on(day) <= limit }
     })
+}
+
+pub spec fn Rules.keep_blocked(self, before: Week, after: Week) -> Bool {
+  before.slot_minutes == @slot_minutes
+    and after.slot_minutes == @slot_minutes
+    and every index in 0..before.slots.size {
+      if @is_blocked(before.cell_at(index)) { after.slots[index] == before.slots[index] }
+    }
 }

@@ -1,0 +1,116 @@
+// The state of someone's painting: the week, the chosen paint, the cursor and the stroke under way.
+
+import ./edits { Action, Block, Preview }
+import ./limits { Rules, Violation }
+import ./runs { Paint }
+import ./summaries { Summary, SummaryError }
+import ./weeks { Cell, Day, Week }
+
+// A stroke covers the block from its first cell to the cursor. It writes nothing until it's
+// released, so there's nothing to put back when it shrinks.
+pub data Stroke { first: Cell, action: Action }
+
+pub type Painter {
+  pub readonly rules: Rules,
+  // The week as of the last edit that was kept. During a stroke, draw `preview().week` instead.
+  pub readonly week: Week,
+  pub readonly brush: Paint,
+  pub readonly cursor: Cell,
+  pub readonly stroke: Stroke? = none,
+}
+  claim @week.slot_minutes == @rules.slot_minutes and @week.has(@cursor)
+  claim @rules.allow(@week)
+  claim every pub method {
+    @rules == old @rules and @rules.keep_blocked(old @week, @week)
+  }
+
+// Starts with an empty week.
+pub fn Painter.new(take rules: Rules) -> Painter {
+  claim every slot in result.week.slots { slot is none }
+
+  starting_with(rules, Week.empty(rules.slot_minutes))
+}
+
+// Starts with a saved week, which has to keep the rules. It may have paint in blocked slots.
+pub fn Painter.open(take rules: Rules, saved: Summary) -> Painter fails SummaryError | Violation {
+  claim succeeds == (saved.expand(rules.slot_minutes) returns week and rules.allow(week))
+  claim if succeeds { result.week == saved.expand(rules.slot_minutes) }
+
+  week = saved.expand(rules.slot_minutes)
+  if rules.violation(week) is some(violation) { fail violation }
+  starting_with(rules, week)
+}
+
+fn starting_with(take rules: Rules, take week: Week) -> Painter {
+  proved require week.slot_minutes == rules.slot_minutes and rules.allow(week)
+
+  Painter { brush: rules.paints[0], cursor: Cell { day: rules.first_day, slot: 0 }, rules, week }
+}
+
+pub fn Painter.summary(self) -> Summary {
+  claim result.expand(@rules.slot_minutes) == @week by { summaries.expands_back(@week) }
+
+  Summary.of(@week)
+}
+
+// Chooses the paint for the strokes that start from now on.
+pub fn Painter.choose(edit self, name: Str) fails Violation {
+  claim fails == every paint in @rules.paints { paint.name != name }
+  claim if succeeds { @brush.name == name and @rules.paints.has(@brush) }
+  claim @week == old @week and @stroke == old @stroke
+
+  @brush = @rules.paints.first_where(paint => paint.name == name) else fail :unknown_paint(name)
+}
+
+// Starts a stroke, which erases if the cell already has the chosen paint and otherwise paints. A
+// stroke that was never released is dropped.
+pub fn Painter.press(edit self, cell: Cell) {
+  require @week.has(cell)
+  claim @week == old @week and @cursor == cell
+  claim @stroke is some(stroke)
+    and stroke.first == cell
+    and stroke.action == if @week.get(cell) == @brush.name { :erase } else { :paint(@brush) }
+
+  action: Action = if @week.get(cell) == @brush.name { :erase } else { :paint(@brush) }
+  @stroke = Stroke { first: cell, action }
+  @cursor = cell
+}
+
+// Moves the cursor, and with it the far corner of any stroke.
+pub fn Painter.drag(edit self, cell: Cell) {
+  require @week.has(cell)
+  claim identical(self, Painter { ..old self, cursor: cell })
+
+  @cursor = cell
+}
+
+// Ends the stroke, and keeps what its preview showed. If that breaks a rule, the week stays as it
+// was. With no stroke, this does nothing.
+pub fn Painter.release(edit self) fails Violation {
+  claim fails == ((old self).preview().violation is not none)
+  claim @week == if succeeds { (old self).preview().week } else { old @week }
+  claim @stroke is none
+
+  preview = @preview()
+  @stroke = none
+  if preview.violation is some(violation) { fail violation }
+  @week = preview.week
+}
+
+pub fn Painter.cancel(edit self) {
+  claim identical(self, Painter { ..old self, stroke: none })
+
+  @stroke = none
+}
+
+// Returns the block that the stroke covers, including any blocked cells in it.
+pub fn Painter.block(self) -> Block? {
+  stroke = try @stroke
+  edits.block_between(@rules, stroke.first, @cursor)
+}
+
+// Returns what `release` would do now. With no stroke, that's the week as it is.
+pub fn Painter.preview(self) -> Preview {
+  stroke = @stroke else return Preview { week: @week, violation: none }
+  edits.stroke(@rules, @week, edits.block_between(@rules, stroke.first, @cursor), stroke.action)
+}
