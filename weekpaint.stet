@@ -27,6 +27,7 @@ pub type RunMinutes = runs.RunMinutes
 pub type Paint = runs.Paint
 pub type Paints = limits.Paints
 pub type BlockedTime = limits.BlockedTime
+pub type Slivers = limits.Slivers
 pub type Rules = limits.Rules
 pub type Violation = limits.Violation
 

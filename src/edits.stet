@@ -2,6 +2,7 @@
 
 import ./limits { Rules, Violation }
 import ./runs { Paint }
+import ./slivers
 import ./weeks { Cell, Day, Week }
 
 // Erasing empties a cell, whatever paint it has.
@@ -13,6 +14,8 @@ pub data Block { days: List<Day>, first_slot: Size, last_slot: Size }
 pub data Preview {
   // The week after the edit, even if that will be refused.
   week: Week,
+  // The cells that aren't as they were drawn, because a sliver grew or was dropped.
+  adjusted: List<Cell>,
   // Why the edit will be refused, if it will.
   violation: Violation?,
 }
@@ -47,11 +50,45 @@ pub spec fn is_between(n: Int, a: Int, b: Int) -> Bool { a <= n <= b or b <= n <
 
 pub fn stroke(rules: Rules, week: Week, block: Block, action: Action) -> Preview {
   require week.slot_minutes == rules.slot_minutes
+  proved require if action is :paint(paint) { rules.paints.has(paint) }
   claim rules.keep_blocked(week, result.week)
   claim (result.violation is none) == rules.allow(result.week)
+  claim is_faithful(rules, filled(rules, week, block, action), result)
 
   drawn = filled(rules, week, block, action)
-  Preview { violation: rules.violation(drawn), week: drawn }
+  var settled = drawn
+  if rules.slivers is not :refuse {
+    if action is :paint(paint) { slivers.grow_or_undo(rules, edit settled, week, paint) }
+    slivers.erase(rules, edit settled)
+  }
+
+  preview_of(rules, drawn, settled)
+}
+
+fn preview_of(rules: Rules, drawn: Week, take settled: Week) -> Preview {
+  require drawn.slot_minutes == settled.slot_minutes
+  claim result.week == old settled
+  claim (result.violation is none) == rules.allow(result.week)
+  claim lists_differences(result.adjusted, drawn, result.week)
+
+  var adjusted = List<Cell>()
+  for index, slot in settled.slots {
+    if slot != drawn.slots[index] { adjusted.push(settled.cell_at(index)) }
+  }
+
+  Preview { adjusted, violation: rules.violation(settled), week: settled }
+}
+
+spec fn lists_differences(cells: [Cell], a: Week, b: Week) -> Bool {
+  a.slot_minutes == b.slot_minutes and every index in 0..a.slots.size {
+    cells.has(a.cell_at(index)) == (a.slots[index] != b.slots[index])
+  }
+}
+
+// A drawing that keeps the rules is taken as it is, and any cell that differs from it is reported.
+pub spec fn is_faithful(rules: Rules, drawn: Week, preview: Preview) -> Bool {
+  lists_differences(preview.adjusted, drawn, preview.week)
+    and (if rules.allow(drawn) or rules.slivers is :refuse { preview.week == drawn })
 }
 
 // Returns the week with the action applied to each cell of the block that isn't blocked.

@@ -15,11 +15,20 @@ fn has_distinct_names(paints: [Paint]) -> Bool {
   paints.all(paint => paints.count(other => other.name == paint.name) == 1)
 }
 
+// What to do when an edit would leave a run shorter than its minimum.
+pub type Slivers =
+  // A stroke's own paint grows to its minimum if there's room. Any other sliver is dropped.
+  | grow
+  // A stroke's own paint gives way to what was there before. Any other sliver is erased.
+  | drop
+  | refuse
+
 pub data Rules {
   slot_minutes: SlotMinutes,
   paints: Paints,
   blocked: List<BlockedTime> = [],
   max_daily_changes: Size? = none,
+  slivers: Slivers = :grow,
   // The grid's first column, which decides what days lie between a stroke's two ends.
   first_day: Day = :monday,
 }

@@ -20,6 +20,8 @@ pub type Painter {
 }
   claim @week.slot_minutes == @rules.slot_minutes and @week.has(@cursor)
   claim @rules.allow(@week)
+  claim @rules.paints.has(@brush)
+  claim if @stroke is some(stroke) and stroke.action is :paint(paint) { @rules.paints.has(paint) }
   claim every pub method {
     @rules == old @rules and @rules.keep_blocked(old @week, @week)
   }
@@ -84,17 +86,19 @@ pub fn Painter.drag(edit self, cell: Cell) {
   @cursor = cell
 }
 
-// Ends the stroke, and keeps what its preview showed. If that breaks a rule, the week stays as it
-// was. With no stroke, this does nothing.
-pub fn Painter.release(edit self) fails Violation {
+// Ends the stroke, keeps what its preview showed, and returns the cells that were adjusted. If that
+// breaks a rule, the week stays as it was. With no stroke, this does nothing.
+pub fn Painter.release(edit self) -> List<Cell> fails Violation {
   claim fails == ((old self).preview().violation is not none)
   claim @week == if succeeds { (old self).preview().week } else { old @week }
+  claim if succeeds { result == (old self).preview().adjusted }
   claim @stroke is none
 
   preview = @preview()
   @stroke = none
   if preview.violation is some(violation) { fail violation }
   @week = preview.week
+  preview.adjusted
 }
 
 pub fn Painter.cancel(edit self) {
@@ -111,6 +115,6 @@ pub fn Painter.block(self) -> Block? {
 
 // Returns what `release` would do now. With no stroke, that's the week as it is.
 pub fn Painter.preview(self) -> Preview {
-  stroke = @stroke else return Preview { week: @week, violation: none }
+  stroke = @stroke else return Preview { week: @week, adjusted: [], violation: none }
   edits.stroke(@rules, @week, edits.block_between(@rules, stroke.first, @cursor), stroke.action)
 }

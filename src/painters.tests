@@ -10,7 +10,7 @@ fn at(day: Day, slot: Size) -> Cell { Cell { day, slot } }
 fn Painter.draw(edit self, first: Cell, last: Cell) {
   @press(first)
   @drag(last)
-  @release()
+  _ = @release()
 }
 
 test "a stroke paints the block between its ends, whichever way it goes" {
@@ -45,7 +45,7 @@ test "a stroke that shrinks restores the cells that it leaves" {
 
   painter.drag(at(:monday, 2))
   expect painter.preview().week == week_of("aaab a.b.")
-  painter.release()
+  expect painter.release().is_empty()
   expect painter.week == week_of("aaab a.b.") and painter.block() is none
 }
 
@@ -53,7 +53,7 @@ test "a canceled stroke leaves nothing" {
   var painter = Painter.new(four_slots)
   painter.press(at(:monday, 0))
   painter.cancel()
-  painter.release()
+  expect painter.release().is_empty()
   expect painter.week == Week.empty(360)
 }
 

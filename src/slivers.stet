@@ -1,0 +1,70 @@
+// Deals with the runs that an edit leaves too short.
+
+import ./limits { Rules }
+import ./runs { Paint, Run }
+import ./weeks { Week }
+
+// Grows each sliver of the paint that a stroke has just laid, if the rules say to and there's room.
+// Otherwise the sliver gives way to what was there before, so that it leaves no hole.
+pub fn grow_or_undo(rules: Rules, edit week: Week, before: Week, paint: Paint) {
+  require week.slot_minutes == rules.slot_minutes and before.slot_minutes == rules.slot_minutes
+  claim rules.keep_blocked(old week, week)
+  claim if runs.has_no_sliver(old week, paint) { week == old week }
+
+  for sliver in runs.slivers(week, paint) {
+    invariant rules.keep_blocked(old week, week)
+
+    if rules.slivers is :grow and grown(rules, week, sliver, paint) is some(run) {
+      overwrite(rules, edit week, run, _ => paint.name)
+    } else {
+      overwrite(rules, edit week, sliver, index => before.slots[index])
+    }
+  }
+}
+
+// Empties the slivers of every paint, apart from their blocked slots.
+pub fn erase(rules: Rules, edit week: Week) {
+  require week.slot_minutes == rules.slot_minutes
+  claim rules.keep_blocked(old week, week)
+  claim if every paint in rules.paints { runs.has_no_sliver(old week, paint) } { week == old week }
+
+  for sliver in rules.paints.flat_map(paint => runs.slivers(week, paint)) {
+    invariant rules.keep_blocked(old week, week)
+
+    overwrite(rules, edit week, sliver, _ => none)
+  }
+}
+
+// Extends the run a slot at a time until it's long enough, on the side where that does less harm,
+// or else later. Returns none if blocked slots hem it in.
+fn grown(rules: Rules, week: Week, sliver: Run, paint: Paint) -> Run? {
+  var run = sliver
+  while run.length * week.slot_minutes < paint.min_minutes {
+    decreases paint.min_minutes - run.length * week.slot_minutes
+
+    previous = week.previous(run.start)
+    earlier = room_at(rules, week, previous, paint)
+    later = room_at(rules, week, week.later(run.start, run.length), paint)
+    if earlier is :blocked and later is :blocked { return none }
+    if Int(earlier) < Int(later) { run.start = previous }
+    run.length += 1
+  }
+
+  run
+}
+
+// What a growing run finds beside it, from best to worst.
+type Room = same_paint | empty | other_paint | blocked
+
+fn room_at(rules: Rules, week: Week, index: Size, paint: Paint) -> Room {
+  if week.holds(index, paint.name) { return :same_paint }
+  if rules.is_blocked(week.cell_at(index)) { return :blocked }
+  if week.slots[index] is none { :empty } else { :other_paint }
+}
+
+fn overwrite(rules: Rules, edit week: Week, run: Run, paint_at: fn(Size) -> Text?) {
+  for steps in 0..run.length {
+    index = week.later(run.start, steps)
+    if not rules.is_blocked(week.cell_at(index)) { week.slots[index] = paint_at(index) }
+  }
+}

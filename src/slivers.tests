@@ -1,0 +1,81 @@
+import ./limits { BlockedTime, Slivers }
+import ./painters { Painter }
+import ./pictures { picture_of, week_of }
+import ./summaries { Summary }
+import ./weeks { Cell, Day }
+
+// A day has eight slots. A run of "a" takes three, and one of "b" takes two.
+const plain = Rules {
+  slot_minutes: 180,
+  paints: [Paint { name: "a", min_minutes: 500 }, Paint { name: "b", min_minutes: 360 }],
+}
+
+fn pressed(rules: Rules, picture: Str, day: Day, slot: Size) -> Painter {
+  var painter = Painter.open(rules, Summary.of(week_of(picture)))
+  painter.press(Cell { day, slot })
+  painter
+}
+
+// Clicks one of Monday's slots with "a", and returns that day.
+fn click(slivers: Slivers, monday: Str, slot: Size) -> Text {
+  var painter = pressed(Rules { ..plain, slivers }, monday, :monday, slot)
+  _ = painter.release() catch violation { return "{violation}" }
+  picture_of(painter.week)[..8]
+}
+
+test click {
+  :grow, "........", 2   => "..aaa..."
+  :grow, "....bb..", 3   => ".aaabb.."
+  :grow, "bbbbbbbb", 2   => "bbaaabbb"
+  :grow, "bbbbbb..", 1   => ".aaabb.."
+  :grow, "...aaa..", 1   => ".aaaaa.."
+  :grow, "aaaaaa..", 2   => "...aaa.."
+  :drop, "bbbbbbbb", 1   => "bbbbbbbb"
+  :drop, "aaabb...", 3   => "aaaa...."
+  :drop, ".aaa....", 1   => "........"
+  :refuse, "aaa.....", 3 => "aaaa...."
+  :refuse, "........", 2 => "a from Mon 06:00 would last less than 500 minutes"
+  :refuse, "aaabb...", 3 => "b from Mon 12:00 would last less than 360 minutes"
+}
+
+test "a sliver grows across the week's end, and the cells that it takes are reported" {
+  var painter = pressed(plain, "........", :sunday, 7)
+  expect painter.release() == [Cell { day: :monday, slot: 0 }, Cell { day: :monday, slot: 1 }]
+  expect painter.week == week_of("aa...... ........ ........ ........ ........ ........ .......a")
+}
+
+test "cutting a run at midnight erases what's left on the day before" {
+  var painter = pressed(plain, "......aa aaaa....", :tuesday, 0)
+  expect painter.release() == [Cell { day: :monday, slot: 6 }, Cell { day: :monday, slot: 7 }]
+  expect painter.week == week_of("........ .aaa....")
+}
+
+test "a stroke that shrinks restores what its slivers took" {
+  var painter = pressed(plain, "aaa..bb.", :monday, 3)
+  painter.drag(Cell { day: :monday, slot: 5 })
+  expect painter.preview().week == week_of("aaaaaa..")
+  painter.drag(Cell { day: :monday, slot: 4 })
+  expect painter.preview().week == week_of("aaaaabb.")
+}
+
+fn blocking(slots: [Size]) -> Rules {
+  blocked =
+    slots.map(slot => BlockedTime { days: [:monday], start: slot * 180, end: slot * 180 + 180 })
+  Rules { ..plain, blocked }
+}
+
+test "a sliver grows away from a blocked slot, and is dropped if it has no room" {
+  expect pressed(blocking([4]), "........", :monday, 3).preview().week == week_of(".aaa....")
+
+  hemmed_in = pressed(blocking([1, 4]), "..bb....", :monday, 3).preview()
+  expect hemmed_in.week == week_of("..bb....") and hemmed_in.violation is none
+  expect hemmed_in.adjusted == [Cell { day: :monday, slot: 3 }]
+}
+
+test "blocked paint counts toward a run, and can't be left as a sliver" {
+  expect pressed(blocking([2]), "..aaaa..", :monday, 5).preview().week == week_of("..aaa...")
+
+  var painter = pressed(blocking([2]), "..aaa...", :monday, 4)
+  expect painter.release() fails :too_short(_, :monday, 360)
+  expect painter.week == week_of("..aaa...")
+}
