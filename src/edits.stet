@@ -65,6 +65,26 @@ pub fn stroke(rules: Rules, week: Week, block: Block, action: Action) -> Preview
   preview_of(rules, drawn, settled)
 }
 
+pub fn copy_day(rules: Rules, week: Week, source: Day, targets: [Day]) -> Preview {
+  require week.slot_minutes == rules.slot_minutes
+  claim rules.keep_blocked(week, result.week)
+  claim (result.violation is none) == rules.allow(result.week)
+  claim is_faithful(rules, copied(rules, week, source, targets), result)
+  claim result.week.day(source) == week.day(source)
+
+  drawn = copied(rules, week, source, targets)
+  var settled = drawn
+  if rules.slivers is not :refuse {
+    slivers.erase(rules, edit settled)
+
+    // The copy may have cut a run that leaves the source at midnight. Erasing what's left would
+    // spoil the very day that was wanted, so it's put back, and the copy is then refused.
+    settled.set_day(source, week.day(source))
+  }
+
+  preview_of(rules, drawn, settled)
+}
+
 fn preview_of(rules: Rules, drawn: Week, take settled: Week) -> Preview {
   require drawn.slot_minutes == settled.slot_minutes
   claim result.week == old settled
@@ -109,6 +129,31 @@ pub fn filled(rules: Rules, week: Week, block: Block, action: Action) -> Week {
   for index in 0..week.slots.size {
     cell = week.cell_at(index)
     if block.has(cell) and not rules.is_blocked(cell) { drawn.slots[index] = action.paint_name() }
+  }
+
+  drawn
+}
+
+// Returns the week with the source's slots on each target day, apart from the blocked ones.
+pub fn copied(rules: Rules, week: Week, source: Day, targets: [Day]) -> Week {
+  require week.slot_minutes == rules.slot_minutes
+  claim result.slot_minutes == week.slot_minutes
+  claim every index, slot in result.slots {
+    cell = week.cell_at(index)
+    slot
+      == if targets.has(cell.day) and not rules.is_blocked(cell) {
+        week.day(source)[cell.slot]
+      } else {
+        week.slots[index]
+      }
+  }
+
+  var drawn = week
+  for index in 0..week.slots.size {
+    cell = week.cell_at(index)
+    if targets.has(cell.day) and not rules.is_blocked(cell) {
+      drawn.slots[index] = week.day(source)[cell.slot]
+    }
   }
 
   drawn

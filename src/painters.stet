@@ -118,3 +118,24 @@ pub fn Painter.preview(self) -> Preview {
   stroke = @stroke else return Preview { week: @week, adjusted: [], violation: none }
   edits.stroke(@rules, @week, edits.block_between(@rules, stroke.first, @cursor), stroke.action)
 }
+
+// Makes the target days match the source, apart from their blocked slots, and returns the cells
+// that were adjusted. If that breaks a rule on any day, no day changes.
+pub fn Painter.copy_day(edit self, source: Day, targets: [Day]) -> List<Cell> fails Violation {
+  spec previewed = (old self).preview_copy(source, targets)
+
+  claim fails == (previewed.violation is not none)
+  claim @week == if succeeds { previewed.week } else { old @week }
+  claim if succeeds { result == previewed.adjusted }
+  claim @week.day(source) == (old @week).day(source)
+
+  preview = @preview_copy(source, targets)
+  if preview.violation is some(violation) { fail violation }
+  @week = preview.week
+  preview.adjusted
+}
+
+// Returns what `copy_day` would do now.
+pub fn Painter.preview_copy(self, source: Day, targets: [Day]) -> Preview {
+  edits.copy_day(@rules, @week, source, targets)
+}

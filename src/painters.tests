@@ -85,3 +85,34 @@ test "a saved week has to fit the slots and keep the rules" {
   expect open(four_slots, "c...") fails Violation.unknown_paint("c")
   expect open(four_slots, "a.......") fails SummaryError.misfit(:monday, _)
 }
+
+test "a copy replaces the target days, apart from their blocked slots" {
+  blocked = BlockedTime { days: [:wednesday], start: 0, end: 720 }
+  var painter = open(Rules { ..four_slots, blocked: [blocked] }, ".ab. b..b b... bbbb")
+  expect painter.preview_copy(:monday, [:tuesday]).week == week_of(".ab. .ab. b... bbbb")
+  expect painter.copy_day(:monday, [:monday, :tuesday, :wednesday]).is_empty()
+  expect painter.week == week_of(".ab. .ab. b.b. bbbb")
+}
+
+test "a copy that breaks a rule on one day changes no day" {
+  var painter = open(Rules { ..four_slots, max_daily_changes: 2 }, ".a.. .... ...b")
+  expect painter.copy_day(:monday, [:tuesday, :thursday]) fails :too_many_changes(:thursday, 2)
+  expect painter.week == week_of(".a.. .... ...b")
+}
+
+const two_slot_runs = Rules { ..four_slots, paints: [Paint { name: "a", min_minutes: 720 }] }
+
+test "the part of an overnight run that's too short to copy is dropped or refused" {
+  var painter = open(two_slot_runs, "aa.a a...")
+  expect painter.copy_day(:monday, [:friday]) == [at(:friday, 3)]
+  expect painter.week == week_of("aa.a a... .... .... aa..")
+
+  var strict = open(Rules { ..two_slot_runs, slivers: :refuse }, "aa.a a...")
+  expect strict.copy_day(:monday, [:friday]) fails :too_short(_, :friday, 1080)
+}
+
+test "a copy is refused if it would leave a sliver on its source" {
+  var painter = open(two_slot_runs, "...a a...")
+  expect painter.copy_day(:monday, [:tuesday]) fails :too_short(_, :monday, 1080)
+  expect painter.week == week_of("...a a...")
+}
