@@ -33,6 +33,7 @@ pub type Violation = limits.Violation
 
 pub type Painter = painters.Painter
 pub type Stroke = painters.Stroke
+pub type Key = painters.Key
 pub type Action = edits.Action
 pub type Block = edits.Block
 pub type Preview = edits.Preview

@@ -38,6 +38,17 @@ pub fn Rules.column_of(self, day: Day) -> Size { (Int(day) + 7 - Int(@first_day)
 // Lists the days in the order that the grid shows them.
 pub fn Rules.columns(self) -> List<Day> { List.filled_by(7, column => @first_day.plus(column)) }
 
+// Returns the cell at a column and row of the grid, or the nearest one to a place outside it, so
+// that a stroke can follow a pointer that has strayed over the edge.
+pub fn Rules.nearest_cell(self, column: Int, row: Int) -> Cell {
+  claim result.slot < minutes_per_day / @slot_minutes
+  claim if 0 <= column < 7 { @column_of(result.day) == column }
+  claim if 0 <= row < minutes_per_day / @slot_minutes { result.slot == row }
+
+  last_slot = minutes_per_day / @slot_minutes - 1
+  Cell { day: @first_day.plus(column.clamp(0, 6)), slot: row.clamp(0, last_slot) }
+}
+
 // A way in which a week breaks the rules.
 pub type Violation =
   | unknown_paint(name: Text)

@@ -44,3 +44,10 @@ test "there has to be a paint, and each has its own name" {
   expect Paints.of([]) is none
   expect Paints.of([long, Paint { name: "a" }]) is none
 }
+
+test "a pointer outside the grid is on the nearest cell" {
+  expect rules.nearest_cell(Int.min_value(), 2) == Cell { day: :monday, slot: 2 }
+  expect rules.nearest_cell(7, Int.max_value()) == Cell { day: :sunday, slot: 3 }
+  expect Rules { ..rules, first_day: :saturday }.nearest_cell(2, -1)
+    == Cell { day: :monday, slot: 0 }
+}

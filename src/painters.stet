@@ -1,5 +1,7 @@
 // The state of someone's painting: the week, the chosen paint, the cursor and the stroke under way.
 
+part keys
+
 import ./edits { Action, Block, Preview }
 import ./limits { Rules, Violation }
 import ./runs { Paint }
@@ -17,6 +19,8 @@ pub type Painter {
   pub readonly brush: Paint,
   pub readonly cursor: Cell,
   pub readonly stroke: Stroke? = none,
+  // The day that the `paste_day` key copies from.
+  pub readonly source_day: Day? = none,
 }
   claim @week.slot_minutes == @rules.slot_minutes and @week.has(@cursor)
   claim @rules.allow(@week)

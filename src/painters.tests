@@ -116,3 +116,44 @@ test "a copy is refused if it would leave a sliver on its source" {
   expect painter.copy_day(:monday, [:tuesday]) fails :too_short(_, :monday, 1080)
   expect painter.week == week_of("...a a...")
 }
+
+fn Painter.type_keys(edit self, keys: [Key]) {
+  for key in keys { _ = @press_key(key) }
+}
+
+test "keys start, stretch, shrink and release a stroke" {
+  var painter = Painter.new(four_slots)
+  painter.type_keys([:later, :toggle, :day_end, :next_day, :next_day, :previous_day, :earlier])
+  expect painter.week == Week.empty(360)
+  painter.type_keys([:toggle])
+  expect painter.week == week_of(".aa. .aa.")
+
+  painter.type_keys([:toggle, :day_start, :cancel, :next_paint, :toggle, :toggle])
+  expect painter.week == week_of(".aa. baa.")
+  painter.type_keys([:next_paint])
+  expect painter.brush.name == "a"
+}
+
+test "the cursor stops at the grid's edges" {
+  var painter = Painter.new(Rules { ..four_slots, first_day: :sunday })
+  painter.type_keys([:earlier, :previous_day])
+  expect painter.cursor == at(:sunday, 0)
+  for _ in 0..9 { painter.type_keys([:later, :next_day]) }
+  expect painter.cursor == at(:saturday, 3)
+}
+
+test "keys copy a day" {
+  var painter = open(four_slots, ".ab. b...")
+  painter.type_keys([:paste_day, :copy_day, :next_day, :next_day, :paste_day])
+  expect painter.week == week_of(".ab. b... .ab.")
+}
+
+test "a key reports what its edit adjusted, or why it was refused" {
+  var painter = Painter.new(two_slot_runs)
+  painter.type_keys([:toggle])
+  expect painter.press_key(:toggle) == [at(:monday, 1)]
+
+  var strict = Painter.new(Rules { ..two_slot_runs, slivers: :refuse })
+  strict.type_keys([:toggle])
+  expect strict.press_key(:toggle) fails :too_short(_, :monday, 0)
+}
