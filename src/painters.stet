@@ -1,6 +1,6 @@
 // The state of someone's painting: the week, the chosen paint, the cursor and the stroke under way.
 
-part keys
+part keys, laws
 
 import ./edits { Action, Block, Preview }
 import ./limits { Rules, Violation }
@@ -119,6 +119,13 @@ pub fn Painter.block(self) -> Block? {
 
 // Returns what `release` would do now. With no stroke, that's the week as it is.
 pub fn Painter.preview(self) -> Preview {
+  claim (result.violation is none) == @rules.allow(result.week)
+  claim if @stroke is some(stroke) and @block() is some(block) {
+    edits.is_faithful(@rules, edits.filled(@rules, @week, block, stroke.action), result)
+  } else {
+    result.week == @week
+  }
+
   stroke = @stroke else return Preview { week: @week, adjusted: [], violation: none }
   edits.stroke(@rules, @week, edits.block_between(@rules, stroke.first, @cursor), stroke.action)
 }

@@ -1,0 +1,81 @@
+// Laws about several calls in a row. This file is only here for its proofs.
+
+part of painters
+
+pub type Call =
+  | choose(Text)
+  | press(Cell)
+  | drag(Cell)
+  | release
+  | cancel
+  | copy_day(Day, List<Day>)
+  | press_key(Key)
+
+// A blocked cell is the same after any calls at all, whether they're kept or refused.
+pub fn make_calls(edit painter: Painter, calls: [Call], watched: Cell) {
+  require watched.slot < weeks.minutes_per_day / painter.rules.slot_minutes
+  require painter.rules.is_blocked(watched)
+  claim painter.week.get(watched) == (old painter).week.get(watched)
+
+  for call in calls {
+    invariant painter.rules == old painter.rules
+    invariant painter.week.get(watched) == (old painter).week.get(watched)
+
+    prove painter.week.cell_at(painter.week.index_of(watched)) == watched
+    make_call(edit painter, call) catch _ {}
+  }
+}
+
+fn make_call(edit painter: Painter, call: Call) {
+  claim painter.rules == old painter.rules
+  claim painter.rules.keep_blocked(old painter.week, painter.week)
+
+  match call {
+    :choose(name) => painter.choose(name)
+    :press(cell) => painter.press(cell)
+    :drag(cell) => painter.drag(cell)
+    :release => _ = painter.release()
+    :cancel => painter.cancel()
+    :copy_day(source, targets) => _ = painter.copy_day(source, targets)
+    :press_key(key) => _ = painter.press_key(key)
+  }
+}
+
+// Wherever a stroke has wandered, it ends up just like one that went straight to its last cell.
+pub fn wandering_leaves_no_trace(
+  start: Painter,
+  first: Cell,
+  path: [Cell],
+  last: Cell,
+) -> ProofOnly<Bool> {
+  claim result
+
+  var wandering = start, straight = start
+  wandering.press(first)
+  straight.press(first)
+  for cell in path {
+    invariant identical(wandering, Painter { ..straight, cursor: wandering.cursor })
+
+    wandering.drag(cell)
+  }
+
+  wandering.drag(last)
+  straight.drag(last)
+  proof_only(identical(wandering, straight) and wandering.week == start.week)
+}
+
+// Each cell of a preview is as it was drawn, unless it's listed as adjusted.
+pub proof fn preview_is_as_drawn(painter: Painter, cell: Cell) {
+  require painter.week.has(cell) and not painter.preview().adjusted.has(cell)
+  claim painter.preview().week.get(cell)
+    == if painter.stroke is some(stroke)
+        and painter.block() is some(block)
+        and block.has(cell)
+        and not painter.rules.is_blocked(cell) {
+          stroke.action.paint_name()
+        } else {
+          painter.week.get(cell)
+        }
+
+  prove painter.week.cell_at(painter.week.index_of(cell)) == cell
+}
