@@ -40,7 +40,7 @@ pub fn block_between(rules: Rules, a: Cell, b: Cell) -> Block {
 
   (one, other) = (rules.column_of(a.day), rules.column_of(b.day))
   Block {
-    days: rules.columns()[min(one, other)..max(one, other) + 1].map(day => day),
+    days: rules.columns()[min(one, other)..max(one, other) + 1],
     first_slot: min(a.slot, b.slot),
     last_slot: max(a.slot, b.slot),
   }

@@ -18,10 +18,7 @@ test "a summary expands to finer slots, and a day that it leaves out is empty" {
 
 test "a day can't be in two groups" {
   summary = Summary {
-    groups: [
-      Group { days: Day.all.map(day => day), spans: [morning] },
-      Group { days: [:friday], spans: [] },
-    ],
+    groups: [Group { days: Day.all, spans: [morning] }, Group { days: [:friday], spans: [] }],
   }
 
   expect summary.expand(60) fails :repeated_day(:friday)
