@@ -1,0 +1,129 @@
+// Paints a heating program in the terminal, with the mouse or the keyboard. It prints the summary
+// when you quit.
+
+import screen_io
+import terminal
+import weekpaint { BlockedTime, Cell, Day, Key, Paint, Painter, Preview, Rules }
+import extra/term_ui as ui
+import extra/tui
+
+const rules = Rules {
+  slot_minutes: 30,
+  paints: [Paint { name: "warm", min_minutes: 60 }, Paint { name: "eco", min_minutes: 90 }],
+  blocked: [BlockedTime { days: Day.all, start: 2 * 60, end: 4 * 60 }],
+  max_daily_changes: 6,
+}
+
+// Each day is a line of the screen, below the hours and to the right of the day's name.
+const grid_left = 4
+const grid_top = 1
+
+type App { painter: Painter, notice: Text = "" }
+
+table meaning_of(key: tui.Key) -> Key? {
+  :left      => :earlier
+  :right     => :later
+  :up        => :previous_day
+  :down      => :next_day
+  :home      => :day_start
+  :end       => :day_end
+  :char(' ') => :toggle
+  :escape    => :cancel
+  :tab       => :next_paint
+  :char('c') => :copy_day
+  :char('v') => :paste_day
+  else       => none
+}
+
+// Returns false for an event that isn't the painter's.
+fn App.handle(edit self, event: tui.Event) -> Bool {
+  adjusted = match event {
+    :key(key, :plain) => @painter.press_key(meaning_of(key) else return false)
+    :mouse(mouse) => {
+      (column, row) = (mouse.row - grid_top, mouse.column - grid_left)
+      cell = rules.nearest_cell(column, row)
+      is_on_grid = rules.column_of(cell.day) == column and cell.slot == row
+      match mouse.act {
+        :press(:left) if is_on_grid => {
+          @painter.press(cell)
+          []
+        }
+        :drag(:left) => {
+          @painter.drag(cell)
+          []
+        }
+        :release(_) => @painter.release()
+        else => return false
+      }
+    }
+    else => return false
+  } catch violation {
+    @notice = "Refused: {violation}"
+    return true
+  }
+
+  @notice = if adjusted.is_empty() {
+    ""
+  } else {
+    "Adjusted {adjusted.size.with_noun("slot", "slots")} to fit the minimum lengths"
+  }
+
+  true
+}
+
+fn draw_grid(edit frame: tui.Frame, painter: Painter, preview: Preview) {
+  for hour in 0..=24 by 3 {
+    frame.put(grid_left + hour * 60 / rules.slot_minutes, 0, "{hour}", tui.Style { dim: true })
+  }
+
+  block = painter.block()
+  for line, day in rules.columns() {
+    frame.put(0, grid_top + line, day.short_name, tui.Style {})
+    for slot, paint in preview.week.day(day) {
+      cell = Cell { day, slot }
+      mark = if paint is some(name) {
+        name.first_bytes(1)
+      } else if rules.is_blocked(cell) {
+        "x"
+      } else {
+        "·"
+      }
+
+      frame.put(grid_left + slot, grid_top + line, mark, tui.Style {
+        color: if paint == "warm" { :yellow } else if paint == "eco" { :green } else { :usual },
+        dim: paint is none,
+        underline: preview.adjusted.has(cell),
+        reverse: cell == painter.cursor or (block is some(covered) and covered.has(cell)),
+      })
+    }
+  }
+}
+
+fn view(edit app: App) {
+  ui.on_event(event => app.handle(event))
+  if ui.is_pressed(:char('q')) { ui.quit() }
+
+  preview = app.painter.preview()
+  ui.canvas(height: :fixed(9), draw: (edit frame) => draw_grid(edit frame, app.painter, preview))
+  ui.label("Drag, or use Space and the arrows. Esc cancels.")
+  ui.label("Tab: paint ({app.painter.brush.name})   c, v: copy a day   q: quit")
+  notice = if preview.violation is some(violation) {
+    "Not allowed: {violation}"
+  } else {
+    app.notice
+  }
+
+  ui.label(notice, style: tui.Style { color: :red })
+  for line in app.painter.summary().lines() { ui.text(line) }
+}
+
+fn main() {
+  var app = App { painter: Painter.new(rules) }
+  _ = terminal.full_screen(2s, screen => with screen_io.ScreenIo = screen.io() {
+    ui.run(edit app, (edit draft, edit provider) => with ui.View = edit provider {
+      view(edit draft)
+    })
+  })
+
+  for line in app.painter.summary().lines() { Console.print(line) }
+}
