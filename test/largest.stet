@@ -1,0 +1,56 @@
+// Paints the largest week there is, which has a slot for every minute, through the built package.
+
+import json
+import weekpaint { BlockedTime, Cell, Day, Group, Paint, Painter, Rules, Span, Summary }
+
+fn check(holds: Bool, what: Str) {
+  if not holds { panic("wrong: {what}") }
+}
+
+// Each minute of the week differs from the one before, and no two days match.
+fn busiest_week(paints: [Paint]) -> Summary {
+  groups = Day.all.map(day => {
+    spans = List.filled_by(1440, minute => {
+      Span { start: minute, end: minute + 1, paint: paints[(Int(day) + minute) % paints.size].name }
+    })
+
+    Group { days: [day], spans }
+  })
+
+  Summary { groups }
+}
+
+fn drag_over_the_busiest_week() {
+  paints = List.filled_by(10, number => Paint { name: "paint number {number}" })
+  blocked =
+    List.filled_by(24, hour => BlockedTime { days: Day.all, start: hour * 60, end: hour * 60 + 1 })
+  saved = busiest_week(paints)
+  var painter =
+    Painter.open(Rules { slot_minutes: 1, paints, blocked, max_daily_changes: 1440 }, saved)
+  check(json.decode<Summary>(json.encode(painter.summary())) == saved, "the summary")
+
+  start = Clock.monotonic()
+  painter.press(Cell { day: :monday, slot: 1 })
+  for slot in reverse 0..1440 {
+    painter.drag(Cell { day: :sunday, slot })
+    check(painter.preview().violation is none, "a preview")
+  }
+
+  Console.print("a preview takes {(Clock.monotonic() - start) / 1440}")
+  painter.cancel()
+  check(painter.summary() == saved, "the week after a canceled stroke")
+  check(painter.copy_day(:monday, Day.all).is_empty(), "a copy to every day")
+}
+
+fn grow_a_click_to_the_whole_week() {
+  var painter =
+    Painter.new(Rules { slot_minutes: 1, paints: [Paint { name: "on", min_minutes: 10_080 }] })
+  painter.press(Cell { day: :thursday, slot: 700 })
+  check(painter.release().size == 10_079, "the cells that a click grew into")
+  check(painter.summary().lines() == ["Mon-Sun: 00:00-24:00 on"], "the full week")
+}
+
+fn main() {
+  drag_over_the_busiest_week()
+  grow_a_click_to_the_whole_week()
+}
