@@ -15,3 +15,15 @@
 5. The summary expands back to exactly the slots that I painted, and days that match are listed together.
 6. An edit that's refused changes nothing, and one that keeps the rules is kept just as I drew it.
 7. Copying a day never changes that day.
+
+## Other rules
+- A sliver grows one slot at a time. It takes an empty slot before one with another paint, and the later side if they're alike. It may grow across midnight.
+- If a sliver can't be erased because some of its paint is in blocked slots, the edit is refused.
+- A copy that would leave a sliver on its source day, by cutting a run at midnight, is refused.
+- A copy that breaks a limit on one day changes no day. A blocked slot of the source is copied like any other.
+- The limit on changes is tested after slivers are dealt with. An edit that's over it is refused, and never trimmed.
+- A stroke may start on a blocked slot, and passes over any that it covers. Its block doesn't wrap around the grid's edges, and nor does the cursor.
+- A stroke keeps the paint that it started with. A second press drops it, and a refused release ends it.
+- `:paste_day` copies the marked day as it is then, and not as it was when it was marked.
+- A summary lists days from Monday, whatever `first_day` is, and splits a run at midnight. Empty days are a group with no spans, which its lines leave out.
+- A summary that's expanded may leave days out, and overlap spans of one paint. It's refused if a day is in two groups, two paints overlap, or a span starts or ends inside a slot.

@@ -1,3 +1,83 @@
 # weekpaint
 
-A package for painting repeating weekly hours with drags or keys. SPEC.md describes it.
+Lets someone paint repeating weekly hours with drags or keys, as for a thermostat, opening hours or a meeting poll. You choose the slot size, the kinds of paint and the limits, pass in the user's input, and draw the grid. The package keeps the week within the limits, and returns it with a compact summary. It does no input or output itself.
+
+Add it with `stet add PATH/TO/weekpaint local/weekpaint`.
+
+```stet
+import json
+import local/weekpaint { BlockedTime, Cell, Day, Paint, Painter, Rules, Summary }
+
+fn main() {
+  rules = Rules {
+    slot_minutes: 30,
+    paints: [Paint { name: "warm", min_minutes: 60 }, Paint { name: "eco" }],
+    blocked: [BlockedTime { days: Day.all, start: 2 * 60, end: 4 * 60 }],
+    max_daily_changes: 6,
+  }
+
+  var painter = Painter.new(rules)
+  painter.press(Cell { day: :monday, slot: 13 })  // 06:30
+  painter.drag(Cell { day: :sunday, slot: 30 })   // Draw painter.preview().week after each move.
+  painter.drag(Cell { day: :friday, slot: 16 })
+  _ = painter.release() catch violation { Console.print("Refused: {violation}") }
+  _ = painter.copy_day(:monday, [:sunday]) catch violation { Console.print("Refused: {violation}") }
+
+  saved = json.encode(painter.summary())
+  reopened = Painter.open(rules, json.decode<Summary>(saved))
+  for line in reopened.summary().lines() { Console.print(line) }
+}
+```
+That prints `Mon-Fri, Sun: 06:30-08:30 warm`.
+
+demo/main.stet is a whole editor for the terminal, with a mouse and keys. Build it with `stet build demo/main.stet -o tmp/demo`, and run tmp/demo.
+
+## Rules
+| Field | What it says |
+|-|-|
+| `slot_minutes` | The length of a slot, which has to divide 24 hours. |
+| `paints` | Each kind's `name`, and the `min_minutes` that a run of it has to last. A run across midnight or the week's end is one run. |
+| `blocked` | Times that can't be changed, in minutes from midnight. One that ends before it starts goes on into the next day. A slot is blocked if any part of it is. |
+| `max_daily_changes` | How often a day may switch between paints, or between paint and empty. There's no limit by default. |
+| `slivers` | What happens to a run that an edit leaves too short. See below. |
+| `first_day` | The grid's first column. It's Monday by default. |
+
+| `slivers` | A stroke's own paint is too short | A stroke cuts a run too short, or a copy makes one |
+|-|-|-|
+| `:grow` (the default) | It grows to its minimum. If it has no room, it's dropped. | That run is erased. |
+| `:drop` | It gives way to what was there before. | That run is erased. |
+| `:refuse` | The edit is refused. | The edit is refused. |
+
+## Calls
+| Call | What it does |
+|-|-|
+| `Painter.new(rules)`, `Painter.open(rules, summary)` | Starts with an empty week, or a saved one. `open` fails if that doesn't fit the slots or breaks a limit. |
+| `choose(name)` | Chooses the paint. It starts as the first. |
+| `press(cell)` | Starts a stroke. It erases if that cell has the chosen paint, and otherwise paints. |
+| `drag(cell)` | Moves the cursor, which is the stroke's far corner. |
+| `block()` | Returns the rectangle that the stroke covers. |
+| `preview()` | Returns the `week` to draw, the cells that were `adjusted` for slivers, and any `violation` that would refuse the stroke. |
+| `release()`, `cancel()` | Keeps the stroke, or drops it. |
+| `copy_day(source, targets)` | Makes other days match one. `preview_copy` shows the result first. |
+| `press_key(key)` | Does the same jobs from the keyboard. Bind your keys to `:earlier`, `:later`, `:previous_day`, `:next_day`, `:day_start`, `:day_end`, `:toggle` (start or release a stroke), `:cancel`, `:next_paint`, `:copy_day` and `:paste_day`. |
+| `week.get(cell)`, `week.day(day)`, `week.changes_on(day)` | Reads `painter.week`, or a preview's. A slot is a paint's name, or none. |
+| `summary()` | Returns `groups` of matching `days`, each with its `spans` of minutes. It can be saved as JSON. Its `lines()` are for people, and `expand(slot_minutes)` returns the week. |
+| `rules.columns()`, `rules.is_blocked(cell)`, `rules.nearest_cell(column, row)` | Helps to draw the grid, and to find the cell for a pointer, even one that has left it. |
+
+`release`, `copy_day` and `press_key` return the cells that were adjusted, or fail with a `Violation` that can be shown to the user. Passing a cell whose slot is past the day's end is a bug in the caller, and panics. A Painter is an ordinary value, so for undo, keep a copy from before the edit.
+
+## What's proved
+These hold for every call that returns, with any rules.
+- No call changes a blocked slot.
+- A stroke that has wandered and shrunk is the same as one that went straight to its last cell, and nothing is kept before it's released.
+- A stroke's first cell decides whether it paints or erases. Each cell of its preview is as it was drawn unless it's listed as adjusted, and releasing keeps exactly that preview.
+- A stroke or a copy that keeps the limits is accepted just as it was drawn. One that's refused leaves the week as it was.
+- A copy never changes its source day.
+- A summary expands back to exactly the painted week. Each day is in one group, and two days share a group exactly when they match.
+
+Minimum lengths and the limit on changes are checked on every edit, and when a week is opened. It's proved that this check is exact, across midnight and the week's end too, and that no week is kept without passing it.
+
+## What's only tested
+- Which cells a sliver takes or gives up, by examples and against a plain model.
+- What each key does, that a summary's spans are as long as they can be, and its lines and JSON.
+- That valid calls finish without a panic. test/largest.stet tries a slot for every minute, where an optimized build previews a stroke over the whole week in about a millisecond.
