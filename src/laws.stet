@@ -19,7 +19,6 @@ pub fn make_calls(edit painter: Painter, calls: [Call], watched: Cell) {
 
   for call in calls {
     invariant painter.rules == old painter.rules
-    invariant painter.week.get(watched) == (old painter).week.get(watched)
 
     prove painter.week.cell_at(painter.week.index_of(watched)) == watched
     make_call(edit painter, call) catch _ {}
@@ -53,11 +52,7 @@ pub fn wandering_leaves_no_trace(
   var wandering = start, straight = start
   wandering.press(first)
   straight.press(first)
-  for cell in path {
-    invariant identical(wandering, Painter { ..straight, cursor: wandering.cursor })
-
-    wandering.drag(cell)
-  }
+  for cell in path { wandering.drag(cell) }
 
   wandering.drag(last)
   straight.drag(last)

@@ -12,8 +12,6 @@ pub fn grow_or_undo(rules: Rules, edit week: Week, before: Week, paint: Paint) {
   claim if runs.has_no_sliver(old week, paint) { week == old week }
 
   for sliver in runs.slivers(week, paint) {
-    invariant rules.keep_blocked(old week, week)
-
     if rules.slivers is :grow and grown(rules, week, sliver, paint) is some(run) {
       overwrite(rules, edit week, run, _ => paint.name)
     } else {

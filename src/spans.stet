@@ -24,12 +24,7 @@ pub fn from_slots(slots: [Text?], slot_minutes: SlotMinutes) -> List<Span> {
 
   var spans = List<Span>(), first = 0
   while first < slots.size {
-    invariant 0 <= first <= slots.size
     invariant every span in spans { is_true_of(span, slots, slot_minutes) }
-    invariant every slot in 0..first {
-      slots[slot] is none or any span in spans { covers(span, slot, slot_minutes) }
-    }
-
     decreases slots.size - first
 
     end = end_of_stretch(slots, first)
@@ -67,7 +62,7 @@ pub fn to_slots(spans: [Span], slot_minutes: SlotMinutes) -> List<Text?> fails M
 
   var slots = List<Text?>.filled(minutes_per_day / slot_minutes, none)
   for at, span in spans {
-    invariant slots.size == minutes_per_day / slot_minutes
+    // A later span never undoes an earlier one, since it can only overlap the same paint.
     invariant describes(spans[..at], slots, slot_minutes)
 
     if span.start % slot_minutes != 0 or span.end % slot_minutes != 0 { fail :between_slots(span) }

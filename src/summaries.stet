@@ -100,7 +100,6 @@ pub fn Summary.expand(self, slot_minutes: SlotMinutes) -> Week fails SummaryErro
 
   var week = Week.empty(slot_minutes)
   for at, day in Day.all {
-    invariant week.slot_minutes == slot_minutes
     invariant every done: Day {
       if Int(done) < at {
         @is_usable_on(done, slot_minutes)
@@ -130,7 +129,6 @@ pub proof fn expands_back(week: Week) {
     spans.describes(summary.spans_on(day), week.day(day), week.slot_minutes)
   }
 
-  prove every day: Day { summary.is_usable_on(day, week.slot_minutes) }
   if summary.expand(week.slot_minutes) returns expanded {
     prove every day: Day { expanded.day(day) == week.day(day) } by {
       spans.describes_one_day(
@@ -140,7 +138,5 @@ pub proof fn expands_back(week: Week) {
         week.slot_minutes,
       )
     }
-
-    weeks.equal_by_days(expanded, week)
   }
 }

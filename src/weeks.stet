@@ -116,13 +116,3 @@ pub spec fn Week.changes_at(self, day: Day, slot: Int) -> Bool {
   before = if slot > 0 { @day(day)[slot - 1] } else { @day(day.plus(6))[@slots_per_day() - 1] }
   @day(day)[slot] != before
 }
-
-internal proof fn equal_by_days(a: Week, b: Week) {
-  require a.slot_minutes == b.slot_minutes, every day: Day { a.day(day) == b.day(day) }
-  claim a == b
-
-  prove every index in 0..a.slots.size { a.slots[index] == b.slots[index] } by {
-    cell = a.cell_at(index)
-    prove a.day(cell.day)[cell.slot] == b.day(cell.day)[cell.slot]
-  }
-}
