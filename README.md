@@ -42,6 +42,8 @@ demo/main.stet is a whole editor for the terminal, with a mouse and keys. Build 
 | `slivers` | What happens to a run that an edit leaves too short. See below. |
 | `first_day` | The grid's first column. It's Monday by default. |
 
+There has to be a paint, and each needs its own name. A value that its field can't hold panics, so check settings from outside first, as with `SlotMinutes.of(n)` and `Paints.of(list)`.
+
 | `slivers` | A stroke's own paint is too short | A stroke cuts a run too short, or a copy makes one |
 |-|-|-|
 | `:grow` (the default) | It grows to its minimum. If it has no room, it's dropped. | That run is erased. |

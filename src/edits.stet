@@ -21,6 +21,8 @@ pub data Preview {
 }
 
 pub fn Action.paint_name(self) -> Text? {
+  claim if self is :paint(paint) { result == paint.name } else { result is none }
+
   match self {
     :paint(paint) => paint.name
     :erase => none

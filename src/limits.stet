@@ -33,7 +33,11 @@ pub data Rules {
   first_day: Day = :monday,
 }
 
-pub fn Rules.column_of(self, day: Day) -> Size { (Int(day) + 7 - Int(@first_day)) % 7 }
+pub fn Rules.column_of(self, day: Day) -> Size {
+  claim result < 7 and @columns()[result] == day
+
+  (Int(day) + 7 - Int(@first_day)) % 7
+}
 
 // Lists the days in the order that the grid shows them.
 pub fn Rules.columns(self) -> List<Day> { List.filled_by(7, column => @first_day.plus(column)) }

@@ -113,6 +113,8 @@ pub fn Painter.cancel(edit self) {
 
 // Returns the block that the stroke covers, including any blocked cells in it.
 pub fn Painter.block(self) -> Block? {
+  claim result == @stroke.map(stroke => edits.block_between(@rules, stroke.first, @cursor))
+
   stroke = try @stroke
   edits.block_between(@rules, stroke.first, @cursor)
 }
@@ -148,5 +150,8 @@ pub fn Painter.copy_day(edit self, source: Day, targets: [Day]) -> List<Cell> fa
 
 // Returns what `copy_day` would do now.
 pub fn Painter.preview_copy(self, source: Day, targets: [Day]) -> Preview {
+  claim (result.violation is none) == @rules.allow(result.week)
+  claim edits.is_faithful(@rules, edits.copied(@rules, @week, source, targets), result)
+
   edits.copy_day(@rules, @week, source, targets)
 }
