@@ -25,5 +25,6 @@
 - A stroke may start on a blocked slot, and passes over any that it covers. Its block doesn't wrap around the grid's edges, and nor does the cursor.
 - A stroke keeps the paint that it started with. A second press drops it, and a refused release ends it.
 - `:paste_day` copies the marked day as it is then, and not as it was when it was marked.
+- A copy during a stroke is kept at once. It leaves out what the stroke has drawn, and the stroke goes on.
 - A summary lists days from Monday, whatever `first_day` is, and splits a run at midnight. Empty days are a group with no spans, which its lines leave out.
 - A summary that's expanded may leave days out, and overlap spans of one paint. It's refused if a day is in two groups, two paints overlap, or a span starts or ends inside a slot.

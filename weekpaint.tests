@@ -31,12 +31,42 @@ data Setup {
   blocked: Blockages,
 }
 
+// One call of the painter. Any of them can come while a stroke is under way.
+type Call =
+  | choose(Letter)
+  | press(Index)
+  | drag(Index)
+  | release
+  | cancel
+  | copy_day(DayNumber, List<DayNumber>)
+  | press_key(Key)
+  // Opens the same week with other times blocked, which is how paint gets into them.
+  | reopen(Blockages)
+
+// Single calls seldom add up to a stroke, so a step can also be a whole one.
 type Step =
   | stroke(Letter, first: Index, detour: Index, last: Index)
   | click(Letter, Index)
-  | copy_day(DayNumber, List<DayNumber>)
-  // Opens the same week with other times blocked, which is how paint gets into them.
-  | reopen(Blockages)
+  | typed_stroke(List<Key>)
+  | call(Call)
+
+fn Step.calls(self) -> List<Call> {
+  match self {
+    :stroke(letter, first, detour, last) => [
+      :choose(letter),
+      :press(first),
+      :drag(detour),
+      :drag(last),
+      :release,
+    ]
+    :click(letter, index) => [:choose(letter), :press(index), :release]
+    :typed_stroke(keys) => {
+      toggle: List<Key> = [:toggle]
+      (toggle + keys + toggle).map(key => Call.press_key(key))
+    }
+    :call(call) => [call]
+  }
+}
 
 fn Setup.size(self) -> Int { 7 * @slots_per_day }
 
@@ -72,8 +102,11 @@ fn Setup.rules(self) -> Rules {
     paints: @paints(),
     blocked: @blocked.map(blockage => {
       (start, end) = @start_and_end(blockage)
-      days = blockage.days.map(day => Day.all[day])
-      BlockedTime { days, start, end: if end > 1440 { end - 1440 } else { end } }
+      BlockedTime {
+        days: days_of(blockage.days),
+        start,
+        end: if end > 1440 { end - 1440 } else { end },
+      }
     }),
     max_daily_changes: @limit,
     slivers: @slivers,
@@ -226,48 +259,20 @@ fn Setup.letters(self, week: Week) -> List<u8> {
   List.filled_by(@size(), index => (week.get(@cell(index)) else ".").bytes[0])
 }
 
+fn Setup.adjusted(self, outcome: Outcome) -> List<Cell> {
+  List
+    .filled_by(@size(), index => index)
+    .filter(index => outcome.drawn[index] != outcome.settled[index])
+    .map(index => @cell(index))
+}
+
 fn Setup.check_preview(self, preview: Preview, outcome: Outcome) {
   expect @letters(preview.week) == outcome.settled
-  expect preview.adjusted
-    == List
-      .filled_by(@size(), index => index)
-      .filter(index => outcome.drawn[index] != outcome.settled[index])
-      .map(index => @cell(index))
+  expect preview.adjusted == @adjusted(outcome)
 
   violations = @violations(outcome.settled)
   expect (preview.violation is none) == violations.is_empty()
   if preview.violation is some(violation) { expect violations.has(violation) }
-}
-
-fn check_steps(start: Setup, steps: [Step]) {
-  var setup = start, painter = Painter.new(start.rules())
-  for step in steps {
-    before = setup.letters(painter.week)
-    (preview, outcome) = match step {
-      :stroke(letter, first, detour, last) =>
-        drag_and_release(edit painter, setup, letter, [first, detour, last])
-      :click(letter, index) => drag_and_release(edit painter, setup, letter, [index])
-      :copy_day(source, targets) => (
-        copy_days(edit painter, Day.all[source], targets.map(target => Day.all[target])),
-        setup.copy_day(before, source, targets),
-      )
-      :reopen(blocked) => {
-        setup.blocked = blocked
-        painter = Painter.open(setup.rules(), painter.summary())
-        expect setup.letters(painter.week) == before
-        continue
-      }
-    }
-
-    setup.check_preview(preview, outcome)
-    expect setup.letters(painter.week)
-      == if preview.violation is none { outcome.settled } else { before }
-
-    // Unless it's told to refuse them, only blocked paint makes a stroke fail over a sliver.
-    if preview.violation is some(:too_short(_, _, _)) and step is not :copy_day(_, _) {
-      expect setup.slivers is :refuse or setup.has_blocked_paint(before)
-    }
-  }
 }
 
 fn Setup.has_blocked_paint(self, week: [u8]) -> Bool {
@@ -278,33 +283,150 @@ fn Setup.has_blocked_paint(self, week: [u8]) -> Bool {
   false
 }
 
-fn drag_and_release(
-  edit painter: Painter,
+data ModelStroke { first: Int, ink: u8 }
+
+data Model {
   setup: Setup,
-  letter: Letter,
-  path: [Int],
-) -> (Preview, Outcome) {
-  name = Letter.all[Int(letter) % setup.minimums.size].name
-  (first, last) = (setup.around(path[0]), setup.around(path[path.size - 1]))
-  before = setup.letters(painter.week)
-  outcome = setup.stroke(before, if before[first] == name[0] { '.' } else { name[0] }, first, last)
-
-  painter.choose(name)
-  painter.press(setup.cell(first))
-  for index in path[1..] {
-    _ = painter.preview()
-    painter.drag(setup.cell(index))
-  }
-
-  preview = painter.preview()
-  _ = painter.release() catch violation { expect preview.violation == violation }
-  (preview, outcome)
+  week: List<u8>,
+  brush: u8 = 'a',
+  cursor: Int,
+  stroke: ModelStroke? = none,
+  source: Int? = none,
 }
 
-fn copy_days(edit painter: Painter, source: Day, targets: [Day]) -> Preview {
-  preview = painter.preview_copy(source, targets)
-  _ = painter.copy_day(source, targets) catch violation { expect preview.violation == violation }
-  preview
+fn Model.new(take setup: Setup, take week: List<u8>) -> Model {
+  Model { cursor: setup.first_day * setup.slots_per_day, setup, week }
+}
+
+fn Model.unchanged(self) -> Outcome { Outcome { drawn: @week, settled: @week } }
+
+fn Model.preview(self) -> Outcome {
+  stroke = @stroke else return @unchanged()
+  @setup.stroke(@week, stroke.ink, stroke.first, @cursor)
+}
+
+// Makes the call, and returns the edit that it tried.
+fn Model.make(edit self, call: Call) -> Outcome {
+  var outcome = @unchanged()
+  match call {
+    :choose(letter) => if Int(letter) < @setup.minimums.size { @brush = letter.name[0] }
+    :press(index) => {
+      @cursor = @setup.around(index)
+      @stroke = ModelStroke {
+        first: @cursor,
+        ink: if @week[@cursor] == @brush { '.' } else { @brush },
+      }
+    }
+    :drag(index) => @cursor = @setup.around(index)
+    :release => {
+      outcome = @preview()
+      @stroke = none
+    }
+    :cancel => @stroke = none
+    :copy_day(source, targets) => outcome = @setup.copy_day(@week, source, targets)
+    :press_key(key) => return @press_key(key)
+    :reopen(blocked) => self = Model.new(Setup { ..@setup, blocked }, @week)
+  }
+
+  if @setup.violations(outcome.settled).is_empty() { @week = outcome.settled }
+  outcome
+}
+
+fn Model.press_key(edit self, key: Key) -> Outcome {
+  per_day = @setup.slots_per_day
+  (day, slot) = (@cursor / per_day, @cursor % per_day)
+  match key {
+    :earlier => if slot > 0 { @cursor -= 1 }
+    :later => if slot < per_day - 1 { @cursor += 1 }
+    :previous_day => if day != @setup.first_day { @cursor = @setup.around(@cursor - per_day) }
+    :next_day => if (day + 1) % 7 != @setup.first_day { @cursor = @setup.around(@cursor + per_day) }
+    :day_start => @cursor -= slot
+    :day_end => @cursor += per_day - 1 - slot
+    :toggle => return @make(if @stroke is none { :press(@cursor) } else { :release })
+    :cancel => @stroke = none
+    :next_paint => @brush = u8('a') + u8((@brush - 'a' + 1) % @setup.minimums.size)
+    :copy_day => @source = day
+    :paste_day => if @source is some(source) { return @make(:copy_day(source, [day])) }
+  }
+
+  @unchanged()
+}
+
+// Makes the call, and returns the cells that it adjusted.
+fn make(edit painter: Painter, setup: Setup, call: Call) -> List<Cell> {
+  match call {
+    :choose(letter) => painter.choose(letter.name)
+    :press(index) => painter.press(setup.cell(index))
+    :drag(index) => painter.drag(setup.cell(index))
+    :release => return painter.release()
+    :cancel => painter.cancel()
+    :copy_day(source, targets) => return painter.copy_day(Day.all[source], days_of(targets))
+    :press_key(key) => return painter.press_key(key)
+    :reopen(_) => painter = Painter.open(setup.rules(), painter.summary()) catch _ {
+      panic("a painter's own summary was refused")
+    }
+  }
+
+  []
+}
+
+fn days_of(numbers: [DayNumber]) -> List<Day> { numbers.map(number => Day.all[number]) }
+
+fn check_call(edit painter: Painter, edit model: Model, call: Call) {
+  outcome = model.make(call)
+  setup = model.setup
+  var preview = painter.preview()
+  if call is :copy_day(source, targets) {
+    preview = painter.preview_copy(Day.all[source], days_of(targets))
+    setup.check_preview(preview, outcome)
+  }
+
+  var refusals = setup.violations(outcome.settled)
+  if call is :choose(letter) and Int(letter) >= setup.minimums.size {
+    refusals.push(:unknown_paint(letter.name))
+  }
+
+  adjusted = make(edit painter, setup, call) catch violation {
+    expect refusals.has(violation)
+    if call is :release | :copy_day(_, _) { expect preview.violation == violation }
+    return
+  }
+
+  expect refusals.is_empty()
+  expect adjusted == setup.adjusted(outcome)
+}
+
+fn check_state(painter: Painter, model: Model) {
+  setup = model.setup
+  expect painter.rules == setup.rules()
+  expect setup.letters(painter.week) == model.week
+  expect painter.brush == setup.paints()[model.brush - 'a']
+  expect painter.cursor == setup.cell(model.cursor)
+  expect painter.source_day == model.source.map(day => Day.all[day])
+
+  preview = painter.preview()
+  setup.check_preview(preview, model.preview())
+
+  // Unless it's told to refuse them, only blocked paint makes a stroke fail over a sliver.
+  if preview.violation is some(:too_short(_, _, _)) {
+    expect setup.slivers is :refuse or setup.has_blocked_paint(model.week)
+  }
+
+  expect (painter.block() is none) == (model.stroke is none)
+  if painter.block() is some(block) and model.stroke is some(stroke) {
+    for index in 0..setup.size() {
+      expect block.has(setup.cell(index)) == setup.covers(stroke.first, model.cursor, index)
+    }
+  }
+}
+
+fn check_steps(setup: Setup, steps: [Step]) {
+  var painter = Painter.new(setup.rules()), model = Model.new(setup, List.filled(setup.size(), '.'))
+  check_state(painter, model)
+  for call in steps.flat_map(step => step.calls()) {
+    check_call(edit painter, edit model, call)
+    check_state(painter, model)
+  }
 }
 
 test "a painter agrees with the model" (setup: Setup, steps: List<Step>) {
@@ -325,15 +447,24 @@ fn random_blockages(edit rng: random.Rng, slots_per_day: Int) -> Blockages {
 }
 
 fn random_step(edit rng: random.Rng, setup: Setup) -> Step {
-  letter = Letter.all[rng.below(4)]
+  // Now and then this is a paint that the rules don't have.
+  letter = Letter.all[rng.below(if rng.below(10) == 0 { 4 } else { setup.minimums.size })]
   size = setup.size()
-  match rng.below(10) {
-    0 => :reopen(random_blockages(edit rng, setup.slots_per_day))
-    1 | 2 => :copy_day(rng.below(7), [rng.below(7), rng.below(7)])
+  match rng.below(20) {
+    0 => :call(:reopen(random_blockages(edit rng, setup.slots_per_day)))
+    1 | 2 => :call(:copy_day(rng.below(7), [rng.below(7), rng.below(7)]))
     3 | 4 | 5 => :click(letter, rng.below(size))
-    else => :stroke(letter, rng.below(size), rng.below(size), rng.below(size))
+    6 | 7 | 8 | 9 => :stroke(letter, rng.below(size), rng.below(size), rng.below(size))
+    10 | 11 => :typed_stroke(List.filled_by(rng.below(6), _ => random_key(edit rng)))
+    12 | 13 => :call(:press(rng.below(size)))
+    14 => :call(:drag(rng.below(size)))
+    15 => :call(:choose(letter))
+    16 | 17 => :call(if rng.below(4) == 0 { :cancel } else { :release })
+    else => :call(:press_key(random_key(edit rng)))
   }
 }
+
+fn random_key(edit rng: random.Rng) -> Key { Key.all[rng.below(Key.all.size)] }
 
 fn check_long_session(seed: Int, slots_per_day: SlotsPerDay, slivers: Slivers, limit: Limit?) {
   var rng = random.new(seed)
@@ -349,7 +480,7 @@ fn check_long_session(seed: Int, slots_per_day: SlotsPerDay, slivers: Slivers, l
     blocked: [],
   }
 
-  check_steps(setup, List.filled_by(60, _ => random_step(edit rng, setup)))
+  check_steps(setup, List.filled_by(120, _ => random_step(edit rng, setup)))
 }
 
 // Generated steps favor small numbers, so these sessions spread evenly over a crowded week.

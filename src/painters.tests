@@ -157,3 +157,21 @@ test "a key reports what its edit adjusted, or why it was refused" {
   strict.type_keys([:toggle])
   expect strict.press_key(:toggle) fails :too_short(_, :monday, 0)
 }
+
+test "a stroke keeps its paint when another is chosen before it's released" {
+  var painter = Painter.new(four_slots)
+  painter.press(at(:monday, 0))
+  if each(true, false) { painter.choose("b") } else { painter.type_keys([:next_paint]) }
+  painter.type_keys([:later, :toggle, :next_day, :toggle, :toggle])
+  expect painter.week == week_of("aa.. .b..")
+}
+
+test "a copy during a stroke leaves the stroke out, and under way" {
+  var painter = open(four_slots, "...b")
+  painter.press(at(:monday, 0))
+  _ = painter.copy_day(:monday, [:tuesday])
+  expect painter.week == week_of("...b ...b")
+  expect painter.preview().week == week_of("a..b ...b")
+  painter.cancel()
+  expect painter.preview().week == week_of("...b ...b")
+}
