@@ -32,6 +32,7 @@ pub type Painter {
 
 // Starts with an empty week.
 pub fn Painter.new(take rules: Rules) -> Painter {
+  claim result.rules == old rules and result.is_fresh()
   claim every slot in result.week.slots { slot is none }
 
   starting_with(rules, Week.empty(rules.slot_minutes))
@@ -40,6 +41,7 @@ pub fn Painter.new(take rules: Rules) -> Painter {
 // Starts with a saved week, which has to keep the rules. It may have paint in blocked slots.
 pub fn Painter.open(take rules: Rules, saved: Summary) -> Painter fails SummaryError | Violation {
   claim succeeds == (saved.expand(rules.slot_minutes) returns week and rules.allow(week))
+  claim if succeeds { result.rules == old rules and result.is_fresh() }
   claim if succeeds { result.week == saved.expand(rules.slot_minutes) }
 
   week = saved.expand(rules.slot_minutes)
@@ -53,6 +55,14 @@ fn starting_with(take rules: Rules, take week: Week) -> Painter {
   Painter { brush: rules.paints[0], cursor: Cell { day: rules.first_day, slot: 0 }, rules, week }
 }
 
+// It has the first paint, its cursor is on the grid's first cell, and nothing is under way.
+pub spec fn Painter.is_fresh(self) -> Bool {
+  @brush == @rules.paints[0]
+    and @cursor == Cell { day: @rules.first_day, slot: 0 }
+    and @stroke is none
+    and @source_day is none
+}
+
 pub fn Painter.summary(self) -> Summary {
   claim result.expand(@rules.slot_minutes) == @week by { summaries.expands_back(@week) }
 
@@ -63,7 +73,8 @@ pub fn Painter.summary(self) -> Summary {
 pub fn Painter.choose(edit self, name: Str) fails Violation {
   claim fails == every paint in @rules.paints { paint.name != name }
   claim if succeeds { @brush.name == name and @rules.paints.has(@brush) }
-  claim @week == old @week and @stroke == old @stroke
+  claim if fails { @brush == old @brush }
+  claim identical(self, Painter { ..old self, brush: @brush })
 
   @brush = @rules.paints.first_where(paint => paint.name == name) else fail :unknown_paint(name)
 }
@@ -72,7 +83,7 @@ pub fn Painter.choose(edit self, name: Str) fails Violation {
 // stroke that was never released is dropped.
 pub fn Painter.press(edit self, cell: Cell) {
   require @week.has(cell)
-  claim @week == old @week and @cursor == cell
+  claim identical(self, Painter { ..old self, cursor: cell, stroke: @stroke })
   claim @stroke is some(stroke)
     and stroke.first == cell
     and stroke.action == if @week.get(cell) == @brush.name { :erase } else { :paint(@brush) }
@@ -96,7 +107,7 @@ pub fn Painter.release(edit self) -> List<Cell> fails Violation {
   claim fails == ((old self).preview().violation is not none)
   claim @week == if succeeds { (old self).preview().week } else { old @week }
   claim if succeeds { result == (old self).preview().adjusted }
-  claim @stroke is none
+  claim identical(self, Painter { ..old self, week: @week, stroke: none })
 
   preview = @preview()
   @stroke = none
@@ -125,7 +136,7 @@ pub fn Painter.preview(self) -> Preview {
   claim if @stroke is some(stroke) and @block() is some(block) {
     edits.is_faithful(@rules, edits.filled(@rules, @week, block, stroke.action), result)
   } else {
-    result.week == @week
+    result.week == @week and result.adjusted.is_empty()
   }
 
   stroke = @stroke else return Preview { week: @week, adjusted: [], violation: none }
@@ -141,6 +152,7 @@ pub fn Painter.copy_day(edit self, source: Day, targets: [Day]) -> List<Cell> fa
   claim @week == if succeeds { previewed.week } else { old @week }
   claim if succeeds { result == previewed.adjusted }
   claim @week.day(source) == (old @week).day(source)
+  claim identical(self, Painter { ..old self, week: @week })
 
   preview = @preview_copy(source, targets)
   if preview.violation is some(violation) { fail violation }
