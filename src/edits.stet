@@ -54,7 +54,7 @@ pub fn stroke(rules: Rules, week: Week, block: Block, action: Action) -> Preview
   require week.slot_minutes == rules.slot_minutes
   proved require if action is :paint(paint) { rules.paints.has(paint) }
   claim rules.keep_blocked(week, result.week)
-  claim (result.violation is none) == rules.allow(result.week)
+  claim rules.is_verdict_on(result.week, result.violation)
   claim is_faithful(rules, filled(rules, week, block, action), result)
 
   drawn = filled(rules, week, block, action)
@@ -70,7 +70,7 @@ pub fn stroke(rules: Rules, week: Week, block: Block, action: Action) -> Preview
 pub fn copy_day(rules: Rules, week: Week, source: Day, targets: [Day]) -> Preview {
   require week.slot_minutes == rules.slot_minutes
   claim rules.keep_blocked(week, result.week)
-  claim (result.violation is none) == rules.allow(result.week)
+  claim rules.is_verdict_on(result.week, result.violation)
   claim is_faithful(rules, copied(rules, week, source, targets), result)
   claim result.week.day(source) == week.day(source)
 
@@ -90,7 +90,7 @@ pub fn copy_day(rules: Rules, week: Week, source: Day, targets: [Day]) -> Previe
 fn preview_of(rules: Rules, drawn: Week, take settled: Week) -> Preview {
   require drawn.slot_minutes == settled.slot_minutes
   claim result.week == old settled
-  claim (result.violation is none) == rules.allow(result.week)
+  claim rules.is_verdict_on(result.week, result.violation)
   claim lists_differences(result.adjusted, drawn, result.week)
 
   var adjusted = List<Cell>()

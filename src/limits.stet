@@ -105,7 +105,7 @@ pub spec fn BlockedTime.includes(self, day: Day, minute: Int) -> Bool {
 
 // Returns the first way in which the week breaks these rules, if it does.
 pub fn Rules.violation(self, week: Week) -> Violation? {
-  claim (result is none) == @allow(week)
+  claim @is_verdict_on(week, result)
 
   for slot in week.slots {
     if slot is some(name) and not @paints.any(paint => paint.name == name) {
@@ -122,6 +122,28 @@ pub fn Rules.violation(self, week: Week) -> Violation? {
   limit = try @max_daily_changes
   day = try Day.all.first_where(day => week.changes_on(day) > limit)
   :too_many_changes(day, limit)
+}
+
+// There's no violation if the week keeps the rules, and otherwise there's a true one.
+pub spec fn Rules.is_verdict_on(self, week: Week, verdict: Violation?) -> Bool {
+  if verdict is some(violation) {
+    not @allow(week) and @are_broken_as(week, violation)
+  } else {
+    @allow(week)
+  }
+}
+
+// The week breaks the rules in just the way, and at just the place, that the violation names.
+pub spec fn Rules.are_broken_as(self, week: Week, violation: Violation) -> Bool {
+  match violation {
+    :unknown_paint(name) => (any slot in week.slots { slot == name })
+      and every paint in @paints { paint.name != name }
+    :too_short(paint, day, start) => @paints.has(paint) and any slot in 0..week.slots_per_day() {
+      slot * week.slot_minutes == start
+        and runs.starts_sliver(week, week.index_of(Cell { day, slot }), paint)
+    }
+    :too_many_changes(day, limit) => @max_daily_changes == limit and week.changes_on(day) > limit
+  }
 }
 
 pub spec fn Rules.allow(self, week: Week) -> Bool {

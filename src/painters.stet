@@ -43,6 +43,9 @@ pub fn Painter.open(take rules: Rules, saved: Summary) -> Painter fails SummaryE
   claim succeeds == (saved.expand(rules.slot_minutes) returns week and rules.allow(week))
   claim if succeeds { result.rules == old rules and result.is_fresh() }
   claim if succeeds { result.week == saved.expand(rules.slot_minutes) }
+  claim if fails Violation(violation) {
+    rules.are_broken_as(saved.expand(rules.slot_minutes), violation)
+  }
 
   week = saved.expand(rules.slot_minutes)
   if rules.violation(week) is some(violation) { fail violation }
@@ -73,7 +76,7 @@ pub fn Painter.summary(self) -> Summary {
 pub fn Painter.choose(edit self, name: Str) fails Violation {
   claim fails == every paint in @rules.paints { paint.name != name }
   claim if succeeds { @brush.name == name and @rules.paints.has(@brush) }
-  claim if fails { @brush == old @brush }
+  claim if fails { fails :unknown_paint(name) and @brush == old @brush }
   claim identical(self, Painter { ..old self, brush: @brush })
 
   @brush = @rules.paints.first_where(paint => paint.name == name) else fail :unknown_paint(name)
@@ -104,7 +107,7 @@ pub fn Painter.drag(edit self, cell: Cell) {
 // Ends the stroke, keeps what its preview showed, and returns the cells that were adjusted. If that
 // breaks a rule, the week stays as it was. With no stroke, this does nothing.
 pub fn Painter.release(edit self) -> List<Cell> fails Violation {
-  claim fails == ((old self).preview().violation is not none)
+  claim if (old self).preview().violation is some(violation) { fails violation } else { succeeds }
   claim @week == if succeeds { (old self).preview().week } else { old @week }
   claim if succeeds { result == (old self).preview().adjusted }
   claim identical(self, Painter { ..old self, week: @week, stroke: none })
@@ -132,7 +135,7 @@ pub fn Painter.block(self) -> Block? {
 
 // Returns what `release` would do now. With no stroke, that's the week as it is.
 pub fn Painter.preview(self) -> Preview {
-  claim (result.violation is none) == @rules.allow(result.week)
+  claim @rules.is_verdict_on(result.week, result.violation)
   claim if @stroke is some(stroke) and @block() is some(block) {
     edits.is_faithful(@rules, edits.filled(@rules, @week, block, stroke.action), result)
   } else {
@@ -148,7 +151,7 @@ pub fn Painter.preview(self) -> Preview {
 pub fn Painter.copy_day(edit self, source: Day, targets: [Day]) -> List<Cell> fails Violation {
   spec previewed = (old self).preview_copy(source, targets)
 
-  claim fails == (previewed.violation is not none)
+  claim if previewed.violation is some(violation) { fails violation } else { succeeds }
   claim @week == if succeeds { previewed.week } else { old @week }
   claim if succeeds { result == previewed.adjusted }
   claim @week.day(source) == (old @week).day(source)
@@ -162,7 +165,7 @@ pub fn Painter.copy_day(edit self, source: Day, targets: [Day]) -> List<Cell> fa
 
 // Returns what `copy_day` would do now.
 pub fn Painter.preview_copy(self, source: Day, targets: [Day]) -> Preview {
-  claim (result.violation is none) == @rules.allow(result.week)
+  claim @rules.is_verdict_on(result.week, result.violation)
   claim edits.is_faithful(@rules, edits.copied(@rules, @week, source, targets), result)
 
   edits.copy_day(@rules, @week, source, targets)

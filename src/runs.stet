@@ -15,7 +15,9 @@ pub data Run { start: Size, length: Size }
 pub fn slivers(week: Week, paint: Paint) -> List<Run> {
   claim result.is_empty() == has_no_sliver(week, paint)
   claim every run in result {
-    run.start < week.slots.size and 1 <= run.length <= week.slots.size
+    run.start < week.slots.size
+      and 1 <= run.length <= week.slots.size
+      and starts_sliver(week, run.start, paint)
   }
 
   var found = List<Run>()
