@@ -22,7 +22,36 @@ pub type Key =
 
 // Returns the cells that were adjusted, if the key made an edit.
 pub fn Painter.press_key(edit self, key: Key) -> List<Cell> fails Violation {
+  spec before = old self
+
   claim if fails or key is not (:toggle | :paste_day) { @week == old @week }
+
+  // A key that makes an edit keeps or refuses it just as `release` or `copy_day` would.
+  claim if before.edit_by(key) is some(preview) {
+    if preview.violation is some(violation) {
+      fails violation
+    } else {
+      succeeds and @week == preview.week and result == preview.adjusted
+    }
+  } else {
+    succeeds and @week == before.week and result.is_empty()
+  }
+
+  claim before.moves_to(key, @cursor)
+  claim @stroke == match key {
+    :toggle => if before.stroke is none { before.stroke_from(before.cursor) } else { none }
+    :cancel => none
+    else => before.stroke
+  }
+
+  claim @source_day == if key is :copy_day { before.cursor.day } else { before.source_day }
+  claim if key is :next_paint {
+    every position, paint in @rules.paints {
+      if paint == before.brush { @brush == @rules.paints[(position + 1) % @rules.paints.size] }
+    }
+  } else {
+    @brush == before.brush
+  }
 
   match key {
     :earlier => @move_cursor(0, -1)
@@ -46,4 +75,34 @@ pub fn Painter.press_key(edit self, key: Key) -> List<Cell> fails Violation {
 
 fn Painter.move_cursor(edit self, columns: Int, rows: Int) {
   @drag(@rules.nearest_cell(@rules.column_of(@cursor.day) + columns, @cursor.slot + rows))
+}
+
+// Returns the preview of the edit that the key would make now, if it would make one.
+pub spec fn Painter.edit_by(self, key: Key) -> Preview? {
+  if key is :toggle and @stroke is not none { return @preview() }
+  if key is :paste_day and @source_day is some(source) {
+    return @preview_copy(source, [@cursor.day])
+  }
+
+  none
+}
+
+// The key takes the cursor to this cell, which for most keys is where it already is.
+pub spec fn Painter.moves_to(self, key: Key, cell: Cell) -> Bool {
+  last_slot = @week.slots_per_day() - 1
+  slot = match key {
+    :earlier => max(@cursor.slot - 1, 0)
+    :later => min(@cursor.slot + 1, last_slot)
+    :day_start => 0
+    :day_end => last_slot
+    else => @cursor.slot
+  }
+
+  column = match key {
+    :previous_day => max(@rules.column_of(@cursor.day) - 1, 0)
+    :next_day => min(@rules.column_of(@cursor.day) + 1, 6)
+    else => @rules.column_of(@cursor.day)
+  }
+
+  cell.slot == slot and @rules.column_of(cell.day) == column
 }

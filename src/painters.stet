@@ -87,13 +87,17 @@ pub fn Painter.choose(edit self, name: Str) fails Violation {
 pub fn Painter.press(edit self, cell: Cell) {
   require @week.has(cell)
   claim identical(self, Painter { ..old self, cursor: cell, stroke: @stroke })
-  claim @stroke is some(stroke)
-    and stroke.first == cell
-    and stroke.action == if @week.get(cell) == @brush.name { :erase } else { :paint(@brush) }
+  claim @stroke == @stroke_from(cell)
 
   action: Action = if @week.get(cell) == @brush.name { :erase } else { :paint(@brush) }
   @stroke = Stroke { first: cell, action }
   @cursor = cell
+}
+
+pub spec fn Painter.stroke_from(self, first: Cell) -> Stroke {
+  require @week.has(first)
+
+  Stroke { first, action: if @week.get(first) == @brush.name { :erase } else { :paint(@brush) } }
 }
 
 // Moves the cursor, and with it the far corner of any stroke.
