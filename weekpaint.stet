@@ -3,6 +3,10 @@
 
 pub module
 
+// A program that imports this package would inherit any panic, so each guard has to be proved.
+must not panic
+must terminate
+
 import ./src/edits
 import ./src/limits
 import ./src/painters

@@ -73,7 +73,9 @@ pub fn Painter.press_key(edit self, key: Key) -> List<Cell> fails Violation {
   []
 }
 
-fn Painter.move_cursor(edit self, columns: Int, rows: Int) {
+type Move = Int where -1 <= it <= 1
+
+fn Painter.move_cursor(edit self, columns: Move, rows: Move) {
   @drag(@rules.nearest_cell(@rules.column_of(@cursor.day) + columns, @cursor.slot + rows))
 }
 

@@ -11,10 +11,18 @@ pub type Call =
   | copy_day(Day, List<Day>)
   | press_key(Key)
 
+// Any cell that the call names is on the grid, as `press` and `drag` require.
+fn Call.fits(self, rules: Rules) -> Bool {
+  match self {
+    :press(cell) | :drag(cell) => cell.slot < weeks.minutes_per_day / rules.slot_minutes
+    else => true
+  }
+}
+
 // A blocked cell is the same after any calls at all, whether they're kept or refused.
 pub fn make_calls(edit painter: Painter, calls: [Call], watched: Cell) {
   require watched.slot < weeks.minutes_per_day / painter.rules.slot_minutes
-  require painter.rules.is_blocked(watched)
+  require painter.rules.is_blocked(watched), calls.all(call => call.fits(painter.rules))
   claim painter.week.get(watched) == (old painter).week.get(watched)
 
   for call in calls {
@@ -26,6 +34,7 @@ pub fn make_calls(edit painter: Painter, calls: [Call], watched: Cell) {
 }
 
 fn make_call(edit painter: Painter, call: Call) {
+  require call.fits(painter.rules)
   claim painter.rules == old painter.rules
   claim painter.rules.keep_blocked(old painter.week, painter.week)
 
@@ -47,6 +56,7 @@ pub fn wandering_leaves_no_trace(
   path: [Cell],
   last: Cell,
 ) -> ProofOnly<Bool> {
+  require start.week.has(first), path.all(cell => start.week.has(cell)), start.week.has(last)
   claim result
 
   var wandering = start, straight = start

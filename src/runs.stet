@@ -11,14 +11,14 @@ pub data Paint { name: Text, min_minutes: RunMinutes = 0 }
 // `length` slots from the index `start`, which may go around the week's end.
 pub data Run { start: Size, length: Size }
 
+pub spec fn Run.fits(self, week: Week) -> Bool {
+  @start < week.slots.size and 1 <= @length <= week.slots.size
+}
+
 // Lists the runs of this paint that are shorter than its minimum.
 pub fn slivers(week: Week, paint: Paint) -> List<Run> {
   claim result.is_empty() == has_no_sliver(week, paint)
-  claim every run in result {
-    run.start < week.slots.size
-      and 1 <= run.length <= week.slots.size
-      and starts_sliver(week, run.start, paint)
-  }
+  claim every run in result { run.fits(week) and starts_sliver(week, run.start, paint) }
 
   var found = List<Run>()
   for start in 0..week.slots.size {

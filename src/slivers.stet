@@ -36,6 +36,9 @@ pub fn erase(rules: Rules, edit week: Week) {
 // Extends the run a slot at a time until it's long enough, on the side where that does less harm,
 // or else later. Returns none if blocked slots hem it in.
 fn grown(rules: Rules, week: Week, sliver: Run, paint: Paint) -> Run? {
+  proved require week.slot_minutes == rules.slot_minutes and sliver.fits(week)
+  claim if result is some(run) { run.fits(week) }
+
   var run = sliver
   while run.length * week.slot_minutes < paint.min_minutes {
     decreases paint.min_minutes - run.length * week.slot_minutes
@@ -55,12 +58,16 @@ fn grown(rules: Rules, week: Week, sliver: Run, paint: Paint) -> Run? {
 type Room = same_paint | empty | other_paint | blocked
 
 fn room_at(rules: Rules, week: Week, index: Size, paint: Paint) -> Room {
+  proved require week.slot_minutes == rules.slot_minutes and index < week.slots.size
+
   if week.holds(index, paint.name) { return :same_paint }
   if rules.is_blocked(week.cell_at(index)) { return :blocked }
   if week.slots[index] is none { :empty } else { :other_paint }
 }
 
 fn overwrite(rules: Rules, edit week: Week, run: Run, paint_at: fn(Size) -> Text?) {
+  proved require week.slot_minutes == rules.slot_minutes and run.fits(week)
+
   for steps in 0..run.length {
     index = week.later(run.start, steps)
     if not rules.is_blocked(week.cell_at(index)) { week.slots[index] = paint_at(index) }
