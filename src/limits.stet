@@ -40,7 +40,12 @@ pub fn Rules.column_of(self, day: Day) -> Size {
 }
 
 // Lists the days in the order that the grid shows them.
-pub fn Rules.columns(self) -> List<Day> { List.filled_by(7, column => @first_day.plus(column)) }
+pub fn Rules.columns(self) -> List<Day> {
+  claim result.size == 7 and result[0] == @first_day
+  claim every column in 1..7 { result[column] == result[column - 1].plus(1) }
+
+  List.filled_by(7, column => @first_day.plus(column))
+}
 
 // Returns the cell at a column and row of the grid, or the nearest one to a place outside it, so
 // that a stroke can follow a pointer that has strayed over the edge.

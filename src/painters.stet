@@ -67,6 +67,7 @@ pub spec fn Painter.is_fresh(self) -> Bool {
 }
 
 pub fn Painter.summary(self) -> Summary {
+  claim result == Summary.of(@week)
   claim result.expand(@rules.slot_minutes) == @week by { summaries.expands_back(@week) }
 
   Summary.of(@week)
@@ -139,6 +140,7 @@ pub fn Painter.block(self) -> Block? {
 
 // Returns what `release` would do now. With no stroke, that's the week as it is.
 pub fn Painter.preview(self) -> Preview {
+  claim @rules.keep_blocked(@week, result.week)
   claim @rules.is_verdict_on(result.week, result.violation)
   claim if @stroke is some(stroke) and @block() is some(block) {
     edits.is_faithful(@rules, edits.filled(@rules, @week, block, stroke.action), result)
@@ -169,6 +171,7 @@ pub fn Painter.copy_day(edit self, source: Day, targets: [Day]) -> List<Cell> fa
 
 // Returns what `copy_day` would do now.
 pub fn Painter.preview_copy(self, source: Day, targets: [Day]) -> Preview {
+  claim @rules.keep_blocked(@week, result.week)
   claim @rules.is_verdict_on(result.week, result.violation)
   claim edits.is_faithful(@rules, edits.copied(@rules, @week, source, targets), result)
 

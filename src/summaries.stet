@@ -85,6 +85,12 @@ pub fn Summary.of(week: Week) -> Summary {
 
 // A day that's in no group is empty.
 pub fn Summary.spans_on(self, day: Day) -> [Span] {
+  claim if any group in @groups { group.days.has(day) } {
+    any group in @groups { group.days.has(day) and group.spans == result }
+  } else {
+    result.is_empty()
+  }
+
   group = @groups.first_where(group => group.days.has(day)) else return []
   group.spans
 }

@@ -13,7 +13,11 @@ pub table Day | short_name: Str {
 }
 
 // Returns the day that's this many days on, going around the week's end.
-pub fn Day.plus(self, days: Size) -> Day { Day.all[(Int(self) + days) % 7] }
+pub fn Day.plus(self, days: Size) -> Day {
+  claim Int(result) == (Int(self) + days) % 7
+
+  Day.all[(Int(self) + days) % 7]
+}
 
 // A slot's length has to divide the day, so that each day has the same slots.
 pub type SlotMinutes = Int where 1 <= it <= minutes_per_day and minutes_per_day % it == 0
@@ -34,19 +38,27 @@ pub fn Week.empty(slot_minutes: SlotMinutes) -> Week {
   Week { slot_minutes, slots: List.filled(7 * (minutes_per_day / slot_minutes), none) }
 }
 
-pub fn Week.slots_per_day(self) -> Size { minutes_per_day / @slot_minutes }
+pub fn Week.slots_per_day(self) -> Size {
+  claim result * @slot_minutes == 24 * 60
+
+  minutes_per_day / @slot_minutes
+}
 
 pub fn Week.has(self, cell: Cell) -> Bool { cell.slot < @slots_per_day() }
 
 // Returns the name of the cell's paint, or none if it's empty.
 pub fn Week.get(self, cell: Cell) -> Text? {
   require @has(cell)
+  claim result == @day(cell.day)[cell.slot]
 
   @slots[@index_of(cell)]
 }
 
 // Returns a day's slots, from midnight on.
 pub fn Week.day(self, day: Day) -> [Text?] {
+  claim result.size == @slots_per_day()
+  claim every slot, paint in result { paint == @slots[@index_of(Cell { day, slot })] }
+
   first = Int(day) * @slots_per_day()
   @slots[first..first + @slots_per_day()]
 }
@@ -62,7 +74,7 @@ internal fn Week.set_day(edit self, day: Day, slots: [Text?]) {
 
 internal fn Week.index_of(self, cell: Cell) -> Size {
   require @has(cell)
-  claim result < @slots.size
+  claim result < @slots.size and result == Int(cell.day) * @slots_per_day() + cell.slot
 
   Int(cell.day) * @slots_per_day() + cell.slot
 }
