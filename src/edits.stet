@@ -72,6 +72,7 @@ pub fn copy_day(rules: Rules, week: Week, source: Day, targets: [Day]) -> Previe
   claim rules.keep_blocked(week, result.week)
   claim rules.is_verdict_on(result.week, result.violation)
   claim is_faithful(rules, copied(rules, week, source, targets), result)
+  claim settles_copy(rules, copied(rules, week, source, targets), source, result.week)
   claim result.week.day(source) == week.day(source)
 
   drawn = copied(rules, week, source, targets)
@@ -82,6 +83,11 @@ pub fn copy_day(rules: Rules, week: Week, source: Day, targets: [Day]) -> Previe
     // The copy may have cut a run that leaves the source at midnight. Erasing what's left would
     // spoil the very day that was wanted, so it's put back, and the copy is then refused.
     settled.set_day(source, week.day(source))
+    prove every index in 0..week.slots.size {
+      if week.cell_at(index).day == source {
+        settled.slots[index] == week.slots[index] and drawn.slots[index] == week.slots[index]
+      }
+    }
   }
 
   preview_of(rules, drawn, settled)
@@ -107,10 +113,23 @@ spec fn lists_differences(cells: [Cell], a: Week, b: Week) -> Bool {
   }
 }
 
-// A drawing that keeps the rules is taken as it is, and any cell that differs from it is reported.
+// A drawing with no sliver is taken as it is, even if it's over the daily limit, and any cell that
+// differs from the drawing is reported.
 pub spec fn is_faithful(rules: Rules, drawn: Week, preview: Preview) -> Bool {
   lists_differences(preview.adjusted, drawn, preview.week)
-    and (if rules.allow(drawn) or rules.slivers is :refuse { preview.week == drawn })
+    and (if rules.allow_lengths(drawn) or rules.slivers is :refuse { preview.week == drawn })
+}
+
+// A copy's slivers are erased, apart from any on its source day, and nothing else is adjusted.
+pub spec fn settles_copy(rules: Rules, drawn: Week, source: Day, settled: Week) -> Bool {
+  drawn.slot_minutes == rules.slot_minutes
+    and settled.slot_minutes == rules.slot_minutes
+    and every index, slot in settled.slots {
+      is_erased = rules.slivers is not :refuse
+        and drawn.cell_at(index).day != source
+        and slivers.is_erasable(rules, drawn, index)
+      slot == if is_erased { none } else { drawn.slots[index] }
+    }
 }
 
 // Returns the week with the action applied to each cell of the block that isn't blocked.

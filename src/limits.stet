@@ -157,10 +157,14 @@ pub spec fn Rules.allow(self, week: Week) -> Bool {
       any paint in @paints { paint.name == name }
     }
   })
-    and (every paint in @paints { runs.has_no_sliver(week, paint) })
+    and @allow_lengths(week)
     and (if @max_daily_changes is some(limit) {
       every day: Day { week.changes_on(day) <= limit }
     })
+}
+
+pub spec fn Rules.allow_lengths(self, week: Week) -> Bool {
+  every paint in @paints { runs.has_no_sliver(week, paint) }
 }
 
 pub spec fn Rules.keep_blocked(self, before: Week, after: Week) -> Bool {

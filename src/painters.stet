@@ -174,6 +174,12 @@ pub fn Painter.preview_copy(self, source: Day, targets: [Day]) -> Preview {
   claim @rules.keep_blocked(@week, result.week)
   claim @rules.is_verdict_on(result.week, result.violation)
   claim edits.is_faithful(@rules, edits.copied(@rules, @week, source, targets), result)
+  claim edits.settles_copy(
+    @rules,
+    edits.copied(@rules, @week, source, targets),
+    source,
+    result.week,
+  )
 
   edits.copy_day(@rules, @week, source, targets)
 }

@@ -15,15 +15,23 @@ pub spec fn Run.fits(self, week: Week) -> Bool {
   @start < week.slots.size and 1 <= @length <= week.slots.size
 }
 
+pub spec fn Run.has(self, week: Week, index: Int) -> Bool {
+  week.steps_from(@start, index) < @length
+}
+
 // Lists the runs of this paint that are shorter than its minimum.
 pub fn slivers(week: Week, paint: Paint) -> List<Run> {
   claim result.is_empty() == has_no_sliver(week, paint)
-  claim every run in result { run.fits(week) and starts_sliver(week, run.start, paint) }
+  claim every run in result { starts_sliver(week, run.start, paint) }
+  claim every run: Run { result.has(run) == is_sliver(week, run, paint) }
 
   var found = List<Run>()
   for start in 0..week.slots.size {
     invariant found.is_empty()
       == every earlier in 0..start { not starts_sliver(week, earlier, paint) }
+    invariant every run: Run {
+      found.has(run) == (run.start < start and is_sliver(week, run, paint))
+    }
 
     if not week.holds(start, paint.name) or week.holds(week.previous(start), paint.name) {
       continue
@@ -40,6 +48,10 @@ fn length_from(week: Week, start: Size, paint: Str) -> Size {
   require start < week.slots.size
   claim result <= week.slots.size
   claim every steps in 0..result { week.holds(week.later(start, steps), paint) }
+  claim every index in 0..week.slots.size {
+    if week.steps_from(start, index) < result { week.holds(index, paint) }
+  }
+
   claim result == week.slots.size or not week.holds(week.later(start, result), paint)
 
   for steps in 0..week.slots.size {
@@ -64,4 +76,19 @@ pub spec fn starts_sliver(week: Week, start: Int, paint: Paint) -> Bool {
 
 pub spec fn has_no_sliver(week: Week, paint: Paint) -> Bool {
   every start in 0..week.slots.size { not starts_sliver(week, start, paint) }
+}
+
+// The run is a whole one of this paint, and lasts less than its minimum.
+pub spec fn is_sliver(week: Week, run: Run, paint: Paint) -> Bool {
+  run.fits(week)
+    and run.length * week.slot_minutes < paint.min_minutes
+    and week.slots[week.previous(run.start)] != paint.name
+    and week.slots[week.later(run.start, run.length)] != paint.name
+    and every index, slot in week.slots {
+      if run.has(week, index) { slot == paint.name }
+    }
+}
+
+pub spec fn is_in_sliver(week: Week, index: Int, paint: Paint) -> Bool {
+  any run: Run { is_sliver(week, run, paint) and run.has(week, index) }
 }

@@ -24,13 +24,55 @@ pub fn grow_or_undo(rules: Rules, edit week: Week, before: Week, paint: Paint) {
 pub fn erase(rules: Rules, edit week: Week) {
   require week.slot_minutes == rules.slot_minutes
   claim rules.keep_blocked(old week, week)
-  claim if every paint in rules.paints { runs.has_no_sliver(old week, paint) } { week == old week }
+  claim if rules.allow_lengths(old week) { week == old week }
+  claim erases_slivers(rules, old week, week)
 
-  for sliver in rules.paints.flat_map(paint => runs.slivers(week, paint)) {
+  found = rules.paints.flat_map(paint => runs.slivers(week, paint))
+  prove every run in found {
+    any paint in rules.paints { runs.is_sliver(week, run, paint) }
+  }
+
+  prove every paint in rules.paints {
+    every run: Run {
+      if runs.is_sliver(week, run, paint) { found.has(run) }
+    }
+  }
+
+  prove every index in 0..week.slots.size {
+    (any run in found { run.has(week, index) })
+      == any paint in rules.paints { runs.is_in_sliver(week, index, paint) }
+  }
+
+  for at, sliver in found {
     invariant rules.keep_blocked(old week, week)
+    invariant every index, slot in week.slots {
+      slot
+        == if not rules.is_blocked(week.cell_at(index))
+            and any run in found[..at] { run.has(week, index) } {
+              none
+            } else {
+              (old week).slots[index]
+            }
+    }
 
     overwrite(rules, edit week, sliver, _ => none)
   }
+}
+
+pub spec fn erases_slivers(rules: Rules, before: Week, after: Week) -> Bool {
+  before.slot_minutes == rules.slot_minutes
+    and after.slot_minutes == rules.slot_minutes
+    and every index, slot in after.slots {
+      slot == if is_erasable(rules, before, index) { none } else { before.slots[index] }
+    }
+}
+
+// The slot is in a run that's too short, and it isn't blocked.
+pub spec fn is_erasable(rules: Rules, week: Week, index: Int) -> Bool {
+  require week.slot_minutes == rules.slot_minutes and 0 <= index < week.slots.size
+
+  not rules.is_blocked(week.cell_at(index))
+    and any paint in rules.paints { runs.is_in_sliver(week, index, paint) }
 }
 
 // Extends the run a slot at a time until it's long enough, on the side where that does less harm,
@@ -67,8 +109,27 @@ fn room_at(rules: Rules, week: Week, index: Size, paint: Paint) -> Room {
 
 fn overwrite(rules: Rules, edit week: Week, run: Run, paint_at: fn(Size) -> Text?) {
   proved require week.slot_minutes == rules.slot_minutes and run.fits(week)
+  claim week.slot_minutes == old week.slot_minutes
+  claim every index, slot in week.slots {
+    slot
+      == if run.has(week, index) and not rules.is_blocked(week.cell_at(index)) {
+        paint_at(index)
+      } else {
+        (old week).slots[index]
+      }
+  }
 
   for steps in 0..run.length {
+    invariant every index, slot in week.slots {
+      slot
+        == if week.steps_from(run.start, index) < steps
+            and not rules.is_blocked(week.cell_at(index)) {
+              paint_at(index)
+            } else {
+              (old week).slots[index]
+            }
+    }
+
     index = week.later(run.start, steps)
     if not rules.is_blocked(week.cell_at(index)) { week.slots[index] = paint_at(index) }
   }

@@ -68,6 +68,14 @@ internal fn Week.set_day(edit self, day: Day, slots: [Text?]) {
   claim @slot_minutes == old @slot_minutes
   claim @day(day) == slots
   claim every other: Day { other == day or @day(other) == (old self).day(other) }
+  claim every index, slot in @slots {
+    slot
+      == if @cell_at(index).day == day {
+        slots[@cell_at(index).slot]
+      } else {
+        (old self).slots[index]
+      }
+  }
 
   for slot, paint in slots { @slots[@index_of(Cell { day, slot })] = paint }
 }
@@ -104,6 +112,11 @@ internal fn Week.previous(self, index: Size) -> Size {
   require index < @slots.size
 
   @later(index, @slots.size - 1)
+}
+
+// Counts the slots from one index forward to another, going around the week's end.
+internal spec fn Week.steps_from(self, start: Int, index: Int) -> Int {
+  if start <= index { index - start } else { index + @slots.size - start }
 }
 
 // Counts the day's slots that differ from the slot before, which at midnight is the last one of the
