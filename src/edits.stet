@@ -56,6 +56,7 @@ pub fn stroke(rules: Rules, week: Week, block: Block, action: Action) -> Preview
   claim rules.keep_blocked(week, result.week)
   claim rules.is_verdict_on(result.week, result.violation)
   claim is_faithful(rules, filled(rules, week, block, action), result)
+  claim settles_stroke(rules, week, filled(rules, week, block, action), action, result.week)
 
   drawn = filled(rules, week, block, action)
   var settled = drawn
@@ -118,6 +119,24 @@ spec fn lists_differences(cells: [Cell], a: Week, b: Week) -> Bool {
 pub spec fn is_faithful(rules: Rules, drawn: Week, preview: Preview) -> Bool {
   lists_differences(preview.adjusted, drawn, preview.week)
     and (if rules.allow_lengths(drawn) or rules.slivers is :refuse { preview.week == drawn })
+}
+
+// The slivers of a stroke's own paint grow or give way, and then any that are left are erased.
+// Nothing else is adjusted.
+pub spec fn settles_stroke(
+  rules: Rules,
+  before: Week,
+  drawn: Week,
+  action: Action,
+  settled: Week,
+) -> Bool {
+  if rules.slivers is :refuse { return settled == drawn }
+
+  :paint(paint) = action else return slivers.erases_slivers(rules, drawn, settled)
+  any grown: Week {
+    slivers.grows_or_undoes(rules, before, drawn, paint, grown)
+      and slivers.erases_slivers(rules, grown, settled)
+  }
 }
 
 // A copy's slivers are erased, apart from any on its source day, and nothing else is adjusted.

@@ -143,7 +143,9 @@ pub fn Painter.preview(self) -> Preview {
   claim @rules.keep_blocked(@week, result.week)
   claim @rules.is_verdict_on(result.week, result.violation)
   claim if @stroke is some(stroke) and @block() is some(block) {
-    edits.is_faithful(@rules, edits.filled(@rules, @week, block, stroke.action), result)
+    drawn = edits.filled(@rules, @week, block, stroke.action)
+    edits.is_faithful(@rules, drawn, result)
+      and edits.settles_stroke(@rules, @week, drawn, stroke.action, result.week)
   } else {
     result.week == @week and result.adjusted.is_empty()
   }

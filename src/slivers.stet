@@ -10,13 +10,48 @@ pub fn grow_or_undo(rules: Rules, edit week: Week, before: Week, paint: Paint) {
   require week.slot_minutes == rules.slot_minutes and before.slot_minutes == rules.slot_minutes
   claim rules.keep_blocked(old week, week)
   claim if runs.has_no_sliver(old week, paint) { week == old week }
+  claim grows_or_undoes(rules, before, old week, paint, week)
 
   for sliver in runs.slivers(week, paint) {
+    invariant rules.keep_blocked(old week, week)
+    invariant grows_or_undoes(rules, before, old week, paint, week)
+
     if rules.slivers is :grow and grown(rules, week, sliver, paint) is some(run) {
+      prove every index in 0..week.slots.size {
+        if run.has(week, index) {
+          week.minutes_between(sliver.start, index) < paint.min_minutes
+        }
+      }
+
       overwrite(rules, edit week, run, _ => paint.name)
     } else {
       overwrite(rules, edit week, sliver, index => before.slots[index])
     }
+  }
+}
+
+// A slot only differs from the drawing if it's in a sliver of this paint and is as it was before,
+// or else if such a sliver has grown into it.
+pub spec fn grows_or_undoes(
+  rules: Rules,
+  before: Week,
+  drawn: Week,
+  paint: Paint,
+  after: Week,
+) -> Bool {
+  before.slot_minutes == drawn.slot_minutes
+    and after.slot_minutes == drawn.slot_minutes
+    and every index, slot in after.slots {
+      slot == drawn.slots[index]
+        or (slot == before.slots[index] and runs.is_in_sliver(drawn, index, paint))
+        or (slot == paint.name and rules.slivers is :grow and is_in_reach(drawn, index, paint))
+    }
+}
+
+// The slot is less than the paint's minimum length from the start of one of its slivers.
+pub spec fn is_in_reach(week: Week, index: Int, paint: Paint) -> Bool {
+  any run: Run {
+    runs.is_sliver(week, run, paint) and week.minutes_between(run.start, index) < paint.min_minutes
   }
 }
 
@@ -79,10 +114,18 @@ pub spec fn is_erasable(rules: Rules, week: Week, index: Int) -> Bool {
 // or else later. Returns none if blocked slots hem it in.
 fn grown(rules: Rules, week: Week, sliver: Run, paint: Paint) -> Run? {
   proved require week.slot_minutes == rules.slot_minutes and sliver.fits(week)
-  claim if result is some(run) { run.fits(week) }
+  proved require sliver.length * week.slot_minutes < paint.min_minutes
+  claim if result is some(run) { run.fits(week) and run.has(week, sliver.start) }
+
+  // It's long enough, and wouldn't be with one slot fewer.
+  claim if result is some(run) {
+    (run.length - 1) * week.slot_minutes < paint.min_minutes <= run.length * week.slot_minutes
+  }
 
   var run = sliver
   while run.length * week.slot_minutes < paint.min_minutes {
+    invariant run.fits(week) and run.has(week, sliver.start)
+    invariant (run.length - 1) * week.slot_minutes < paint.min_minutes
     decreases paint.min_minutes - run.length * week.slot_minutes
 
     previous = week.previous(run.start)

@@ -119,6 +119,11 @@ internal spec fn Week.steps_from(self, start: Int, index: Int) -> Int {
   if start <= index { index - start } else { index + @slots.size - start }
 }
 
+// Returns the time between the starts of two slots, the shorter way around the week.
+pub spec fn Week.minutes_between(self, a: Int, b: Int) -> Int {
+  min(@steps_from(a, b), @steps_from(b, a)) * @slot_minutes
+}
+
 // Counts the day's slots that differ from the slot before, which at midnight is the last one of the
 // day before.
 pub fn Week.changes_on(self, day: Day) -> Size {
