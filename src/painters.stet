@@ -1,10 +1,11 @@
 // The state of someone's painting: the week, the chosen paint, the cursor and the stroke under way.
 
-part keys, laws
+part keys, laws, reach
 
 import ./edits { Action, Block, Preview }
 import ./limits { Rules, Violation }
 import ./runs { Paint }
+import ./slivers
 import ./summaries { Summary, SummaryError }
 import ./weeks { Cell, Day, Week }
 

@@ -79,3 +79,19 @@ test "blocked paint counts toward a run, and can't be left as a sliver" {
   expect painter.release() fails :too_short(_, :monday, 360)
   expect painter.week == week_of("..aaa...")
 }
+
+test "a stroke that's over the daily limit isn't trimmed, and leaves other days alone" {
+  rules = Rules { ..plain, slivers: each(Slivers.all), max_daily_changes: 2 }
+  var painter = pressed(rules, "bb...... ........ ........ ..aaa...", :monday, 4)
+  painter.drag(Cell { day: :monday, slot: 6 })
+  preview = painter.preview()
+  expect preview.week == week_of("bb..aaa. ........ ........ ..aaa...")
+  expect preview.adjusted.is_empty() and preview.violation == :too_many_changes(:monday, 2)
+}
+
+test "a click reaches through the paint that it grows to the run that it cuts, and no further" {
+  var painter = Painter.open(plain, Summary.of(week_of("aaaaabb. aaa.....")))
+  painter.choose("b")
+  painter.press(Cell { day: :monday, slot: 1 })
+  expect painter.preview().week == week_of(".bb..bb. aaa.....")
+}

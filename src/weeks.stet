@@ -121,7 +121,11 @@ internal spec fn Week.steps_from(self, start: Int, index: Int) -> Int {
 
 // Returns the time between the starts of two slots, the shorter way around the week.
 pub spec fn Week.minutes_between(self, a: Int, b: Int) -> Int {
-  min(@steps_from(a, b), @steps_from(b, a)) * @slot_minutes
+  @slots_between(a, b) * @slot_minutes
+}
+
+internal spec fn Week.slots_between(self, a: Int, b: Int) -> Int {
+  min(@steps_from(a, b), @steps_from(b, a))
 }
 
 // Counts the day's slots that differ from the slot before, which at midnight is the last one of the
