@@ -21,10 +21,17 @@ pub fn clock_time(minute: Minute) -> Text {
 pub fn from_slots(slots: [Text?], slot_minutes: SlotMinutes) -> List<Span> {
   require slots.size * slot_minutes <= minutes_per_day
   claim describes(result, slots, slot_minutes)
+  claim is_compact(result)
 
   var spans = List<Span>(), first = 0
   while first < slots.size {
     invariant every span in spans { is_true_of(span, slots, slot_minutes) }
+    invariant is_compact(spans)
+    invariant if spans.last() is some(last) {
+      last.end <= first * slot_minutes
+        and (last.end < first * slot_minutes or first == slots.size or slots[first] != last.paint)
+    }
+
     decreases slots.size - first
 
     end = end_of_stretch(slots, first)
@@ -42,6 +49,7 @@ fn end_of_stretch(slots: [Text?], first: Size) -> Size {
   require first < slots.size
   claim first < result <= slots.size
   claim every slot in first..result { slots[slot] == slots[first] }
+  claim result == slots.size or slots[result] != slots[first]
 
   for slot in first + 1..slots.size {
     if slots[slot] != slots[first] { return slot }
@@ -97,6 +105,14 @@ pub spec fn is_true_of(span: Span, slots: [Text?], slot_minutes: SlotMinutes) ->
 pub spec fn describes(spans: [Span], slots: [Text?], slot_minutes: SlotMinutes) -> Bool {
   (every span in spans { is_true_of(span, slots, slot_minutes) }) and every slot in 0..slots.size {
     slots[slot] is none or any span in spans { covers(span, slot, slot_minutes) }
+  }
+}
+
+// The spans are in order, and no two of them could be one.
+pub spec fn is_compact(spans: [Span]) -> Bool {
+  every at in 1..spans.size {
+    (earlier, later) = (spans[at - 1], spans[at])
+    earlier.end < later.start or (earlier.end == later.start and earlier.paint != later.paint)
   }
 }
 

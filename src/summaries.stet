@@ -47,6 +47,7 @@ SummaryError is Shown {
 // Each day is in one group, and the groups are in the order of their first days, from Monday.
 pub fn Summary.of(week: Week) -> Summary {
   claim every day: Day { result.groups.count(group => group.days.has(day)) == 1 }
+  claim every group in result.groups { not group.days.is_empty() and spans.is_compact(group.spans) }
   claim every group in result.groups {
     every day in group.days {
       group.spans == spans.from_slots(week.day(day), week.slot_minutes)

@@ -48,3 +48,9 @@ test "an error says where the summary is wrong" {
   expect "{SummaryError.misfit(:monday, :overlaps_other_paint(span))}"
     == "Mon 09:05-10:00 a overlaps another paint"
 }
+
+test "a paint of any name comes back from JSON" (paint: Text) {
+  summary = Summary { groups: [Group { days: [:sunday], spans: [Span { ..morning, paint }] }] }
+  saved = json.encode(Summary.of(summary.expand(360)))
+  expect json.decode<Summary>(saved).expand(360) == summary.expand(360)
+}
