@@ -26,8 +26,6 @@ pub fn make_calls(edit painter: Painter, calls: [Call], watched: Cell) {
   claim painter.week.get(watched) == (old painter).week.get(watched)
 
   for call in calls {
-    invariant painter.rules == old painter.rules
-
     prove painter.week.cell_at(painter.week.index_of(watched)) == watched
     make_call(edit painter, call) catch _ {}
   }

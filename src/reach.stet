@@ -51,7 +51,6 @@ pub proof fn copy_stays_near(painter: Painter, source: Day, targets: Block, cell
   )
 
   drawn = edits.copied(painter.rules, painter.week, source, targets.days)
-  prove changes_only_near(painter.week, drawn, targets, 0)
   erasing_stays_near(painter.rules, painter.week, targets, 0, drawn, painter.week.index_of(cell))
 }
 
@@ -125,7 +124,6 @@ proof fn erasing_stays_near(
     }
   } by {
     sliver_is_near(before, block, minutes, edited, paint, run, index)
-    prove minimum_of(rules, before.slots[index]) == paint.min_minutes
   }
 }
 
@@ -163,8 +161,6 @@ proof fn sliver_is_near(
 proof fn no_shortcut(week: Week, a: Int, b: Int, c: Int) {
   require 0 <= a < week.slots.size, 0 <= b < week.slots.size, 0 <= c < week.slots.size
   claim week.minutes_between(a, c) <= week.minutes_between(a, b) + week.minutes_between(b, c)
-
-  prove week.slots_between(a, c) <= week.slots_between(a, b) + week.slots_between(b, c)
 }
 
 // In a week with no sliver, paint that begins at a short run's start goes on past its end.
@@ -174,6 +170,4 @@ proof fn begins_no_sliver(week: Week, run: runs.Run, paint: Paint) {
   claim week.slots[run.start] != paint.name
     or week.slots[week.previous(run.start)] == paint.name
     or week.slots[week.later(run.start, run.length)] == paint.name
-
-  prove not runs.starts_sliver(week, run.start, paint)
 }

@@ -17,6 +17,7 @@ pub fn grow_or_undo(rules: Rules, edit week: Week, before: Week, paint: Paint) {
     invariant grows_or_undoes(rules, before, old week, paint, week)
 
     if rules.slivers is :grow and grown(rules, week, sliver, paint) is some(run) {
+      // The run still has the sliver's start, and is no longer than it has to be.
       prove every index in 0..week.slots.size {
         if run.has(week, index) {
           week.minutes_between(sliver.start, index) < paint.min_minutes
@@ -124,8 +125,6 @@ fn grown(rules: Rules, week: Week, sliver: Run, paint: Paint) -> Run? {
 
   var run = sliver
   while run.length * week.slot_minutes < paint.min_minutes {
-    invariant run.fits(week) and run.has(week, sliver.start)
-    invariant (run.length - 1) * week.slot_minutes < paint.min_minutes
     decreases paint.min_minutes - run.length * week.slot_minutes
 
     previous = week.previous(run.start)

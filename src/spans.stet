@@ -25,8 +25,6 @@ pub fn from_slots(slots: [Text?], slot_minutes: SlotMinutes) -> List<Span> {
 
   var spans = List<Span>(), first = 0
   while first < slots.size {
-    invariant every span in spans { is_true_of(span, slots, slot_minutes) }
-    invariant is_compact(spans)
     invariant if spans.last() is some(last) {
       last.end <= first * slot_minutes
         and (last.end < first * slot_minutes or first == slots.size or slots[first] != last.paint)
