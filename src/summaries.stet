@@ -67,12 +67,19 @@ pub fn Summary.of(week: Week) -> Summary {
         and (Int(other) >= at or groups.count(group => group.days.has(other)) == 1)
     }
 
+    // A group has all of its matching days from the start, so a new day matches none of them.
+    invariant every group in groups {
+      every member in group.days {
+        every other: Day {
+          group.days.has(other) == (week.day(other) == week.day(member))
+        }
+      }
+    }
+
     if groups.any(group => group.days.has(day)) { continue }
 
-    prove every other: Day {
-      if week.day(other) == week.day(day) {
-        every group in groups { not group.days.has(other) }
-      }
+    prove every group in groups {
+      every member in group.days { week.day(member) != week.day(day) }
     }
 
     groups.push(Group {
