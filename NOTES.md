@@ -15,6 +15,10 @@
 5. The summary expands back to exactly the slots that I painted, and days that match are listed together.
 6. An edit that's refused changes nothing, and one that keeps the rules is kept just as I drew it.
 7. Copying a day never changes that day.
+8. An edit only changes what I drew and the slivers that it makes. My hours elsewhere in the week are safe.
+9. Keys paint just as a pointer does.
+10. If I'm told why an edit was refused, the paint, day and time that I'm told are really at fault.
+11. The rules are the ones that the developer gave, and no valid call panics.
 
 ## Other rules
 - A sliver grows one slot at a time. It takes an empty slot before one with another paint, and the later side if they're alike. It may grow across midnight.

@@ -69,17 +69,25 @@ There has to be a paint, and each needs its own name. A value that its field can
 `release`, `copy_day` and `press_key` return the cells that were adjusted, or fail with a `Violation` that can be shown to the user. Passing a cell whose slot is past the day's end is a bug in the caller, and panics. A Painter is an ordinary value, so for undo, keep a copy from before the edit.
 
 ## What's proved
-These hold for every call that returns, with any rules.
-- No call changes a blocked slot.
-- A stroke that has wandered and shrunk is the same as one that went straight to its last cell, and nothing is kept before it's released.
+These hold with any rules, and after any calls.
+- A painter has the rules that `new` or `open` was given, and no call changes them. No call or preview changes a blocked slot.
+- A stroke that has wandered and shrunk is the same as one that went straight to its last cell, and nothing of it is kept before it's released.
 - A stroke's first cell decides whether it paints or erases. Each cell of its preview is as it was drawn unless it's listed as adjusted, and releasing keeps exactly that preview.
-- A stroke or a copy that keeps the limits is accepted just as it was drawn. One that's refused leaves the week as it was.
+- A stroke or a copy that keeps the limits is accepted just as it was drawn. One that's only over the limit on changes is refused, and never trimmed. One that's refused leaves the week as it was.
+- A cell is only adjusted because of a sliver. The stroke's own sliver may give way to what was there or, with `:grow`, take cells that are less than its minimum length away. Then the slivers that are left are erased, apart from their blocked slots and a copy's source day. With `:refuse`, nothing is adjusted.
+- An edit stays close to where it's made. It changes no cell that's further from the stroke's block, or from the copy's target days, than the minimum length of the paint in that cell. With `:grow`, add the minimum length of the stroke's paint.
 - A copy never changes its source day.
-- A summary expands back to exactly the painted week. Each day is in one group, and two days share a group exactly when they match.
+- Each key moves the cursor, or makes the edit, that it stands for. A stroke that's made with keys ends just like one that's dragged between the same cells, and `:cancel` leaves nothing of it.
+- A `Violation` is true of the week that's refused. A run of that paint starts on that day at that time and is too short, or that day is over the limit, or no paint has that name. A refused edit fails with the violation that its preview showed.
+- A summary expands back to exactly the painted week. Each day is in one group, and two days share a group exactly when they match. A group's spans are in order, and no two of them could be one.
+- Every call ends, and none panics unless it runs out of memory, or is given a cell past the day's end or a value that its type can't hold.
 
 Minimum lengths and the limit on changes are checked on every edit, and when a week is opened. It's proved that this check is exact, across midnight and the week's end too, and that no week is kept without passing it.
 
 ## What's only tested
-- Which cells a sliver takes or gives up, by examples and against a plain model.
-- What each key does, that a summary's spans are as long as they can be, and its lines and JSON.
-- That valid calls finish without a panic. test/largest.stet tries a slot for every minute, where an optimized build previews a stroke over the whole week in about a millisecond.
+- That a stroke's own sliver does grow if it has room, and otherwise does give way, and which side it grows on. The proofs only limit which cells that can change. So it's also only tested that, with `:grow` or `:drop`, nothing but blocked paint gets a stroke refused over a sliver.
+- That `adjusted` is in order, and lists each cell once and nothing outside the grid.
+- The order of a summary's groups, its lines and its JSON, which span or day a `SummaryError` names, and the wording of errors.
+- Speed. test/largest.stet tries a slot for every minute, where an optimized build previews a stroke over the whole week in a millisecond or two.
+
+The first two are compared with a plain model in weekpaint.tests, after every call of generated sessions. Those have slots from half an hour to a day, up to four paints, minimums and blocked times that end inside a slot, keys, and calls in the middle of a stroke.
