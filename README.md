@@ -80,7 +80,7 @@ These hold with any rules, and after any calls.
 - Each key moves the cursor, or makes the edit, that it stands for. A stroke that's made with keys ends just like one that's dragged between the same cells, and `:cancel` leaves nothing of it.
 - A `Violation` is true of the week that's refused. A run of that paint starts on that day at that time and is too short, or that day is over the limit, or no paint has that name. A refused edit fails with the violation that its preview showed.
 - A summary expands back to exactly the painted week. Each day is in one group, and two days share a group exactly when they match. A group's spans are in order, and no two of them could be one.
-- Every call ends, and none panics unless it runs out of memory, or is given a cell past the day's end or a value that its type can't hold.
+- Every call ends, and none panics unless it runs out of memory, or is given a cell past the day's end or a value that its type can't hold. A program that imports the package can say `must not panic`, as the one in test/importer.sh does.
 
 Minimum lengths and the limit on changes are checked on every edit, and when a week is opened. It's proved that this check is exact, across midnight and the week's end too, and that no week is kept without passing it.
 

@@ -53,6 +53,7 @@ pub spec fn is_between(n: Int, a: Int, b: Int) -> Bool { a <= n <= b or b <= n <
 pub fn stroke(rules: Rules, week: Week, block: Block, action: Action) -> Preview {
   require week.slot_minutes == rules.slot_minutes
   proved require if action is :paint(paint) { rules.paints.has(paint) }
+  claim result.week.slot_minutes == week.slot_minutes
   claim rules.keep_blocked(week, result.week)
   claim rules.is_verdict_on(result.week, result.violation)
   claim is_faithful(rules, filled(rules, week, block, action), result)
@@ -70,6 +71,7 @@ pub fn stroke(rules: Rules, week: Week, block: Block, action: Action) -> Preview
 
 pub fn copy_day(rules: Rules, week: Week, source: Day, targets: [Day]) -> Preview {
   require week.slot_minutes == rules.slot_minutes
+  claim result.week.slot_minutes == week.slot_minutes
   claim rules.keep_blocked(week, result.week)
   claim rules.is_verdict_on(result.week, result.violation)
   claim is_faithful(rules, copied(rules, week, source, targets), result)

@@ -63,8 +63,9 @@ pub fn Painter.press_key(edit self, key: Key) -> List<Cell> fails Violation {
     :toggle => if @stroke is none { @press(@cursor) } else { return @release() }
     :cancel => @cancel()
     :next_paint => {
-      position = @rules.paints.find(@brush) else panic("the brush is always one of the paints")
-      @brush = @rules.paints[(position + 1) % @rules.paints.size]
+      // After the last paint comes the first.
+      position = @rules.paints[..@rules.paints.size - 1].find(@brush)
+      @brush = @rules.paints[if position is some(at) { at + 1 } else { 0 }]
     }
     :copy_day => @source_day = @cursor.day
     :paste_day => if @source_day is some(source) { return @copy_day(source, [@cursor.day]) }

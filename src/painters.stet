@@ -23,7 +23,8 @@ pub type Painter {
   // The day that the `paste_day` key copies from.
   pub readonly source_day: Day? = none,
 }
-  claim @week.slot_minutes == @rules.slot_minutes and @week.has(@cursor)
+  // This isn't a claim, so that an importer's `must not panic` can rely on it without our proofs.
+  where week.slot_minutes == rules.slot_minutes and week.has(cursor)
   claim @rules.allow(@week)
   claim @rules.paints.has(@brush)
   claim if @stroke is some(stroke) and stroke.action is :paint(paint) { @rules.paints.has(paint) }
@@ -54,7 +55,8 @@ pub fn Painter.open(take rules: Rules, saved: Summary) -> Painter fails SummaryE
 }
 
 fn starting_with(take rules: Rules, take week: Week) -> Painter {
-  proved require week.slot_minutes == rules.slot_minutes and rules.allow(week)
+  require week.slot_minutes == rules.slot_minutes
+  proved require rules.allow(week)
 
   Painter { brush: rules.paints[0], cursor: Cell { day: rules.first_day, slot: 0 }, rules, week }
 }
@@ -141,6 +143,7 @@ pub fn Painter.block(self) -> Block? {
 
 // Returns what `release` would do now. With no stroke, that's the week as it is.
 pub fn Painter.preview(self) -> Preview {
+  claim result.week.slot_minutes == @week.slot_minutes
   claim @rules.keep_blocked(@week, result.week)
   claim @rules.is_verdict_on(result.week, result.violation)
   claim if @stroke is some(stroke) and @block() is some(block) {
@@ -174,6 +177,7 @@ pub fn Painter.copy_day(edit self, source: Day, targets: [Day]) -> List<Cell> fa
 
 // Returns what `copy_day` would do now.
 pub fn Painter.preview_copy(self, source: Day, targets: [Day]) -> Preview {
+  claim result.week.slot_minutes == @week.slot_minutes
   claim @rules.keep_blocked(@week, result.week)
   claim @rules.is_verdict_on(result.week, result.violation)
   claim edits.is_faithful(@rules, edits.copied(@rules, @week, source, targets), result)

@@ -11,7 +11,7 @@ pub data Paint { name: Text, min_minutes: RunMinutes = 0 }
 // `length` slots from the index `start`, which may go around the week's end.
 pub data Run { start: Size, length: Size }
 
-pub spec fn Run.fits(self, week: Week) -> Bool {
+pub fn Run.fits(self, week: Week) -> Bool {
   @start < week.slots.size and 1 <= @length <= week.slots.size
 }
 
@@ -22,6 +22,7 @@ pub spec fn Run.has(self, week: Week, index: Int) -> Bool {
 // Lists the runs of this paint that are shorter than its minimum.
 pub fn slivers(week: Week, paint: Paint) -> List<Run> {
   claim result.is_empty() == has_no_sliver(week, paint)
+  claim every run in result { run.fits(week) }
   claim every run in result { starts_sliver(week, run.start, paint) }
   claim every run: Run { result.has(run) == is_sliver(week, run, paint) }
 

@@ -8,6 +8,7 @@ import ./weeks { Week }
 // Otherwise the sliver gives way to what was there before, so that it leaves no hole.
 pub fn grow_or_undo(rules: Rules, edit week: Week, before: Week, paint: Paint) {
   require week.slot_minutes == rules.slot_minutes and before.slot_minutes == rules.slot_minutes
+  claim week.slot_minutes == old week.slot_minutes
   claim rules.keep_blocked(old week, week)
   claim if runs.has_no_sliver(old week, paint) { week == old week }
   claim grows_or_undoes(rules, before, old week, paint, week)
@@ -59,6 +60,7 @@ pub spec fn is_in_reach(week: Week, index: Int, paint: Paint) -> Bool {
 // Empties the slivers of every paint, apart from their blocked slots.
 pub fn erase(rules: Rules, edit week: Week) {
   require week.slot_minutes == rules.slot_minutes
+  claim week.slot_minutes == old week.slot_minutes
   claim rules.keep_blocked(old week, week)
   claim if rules.allow_lengths(old week) { week == old week }
   claim erases_slivers(rules, old week, week)
@@ -114,7 +116,7 @@ pub spec fn is_erasable(rules: Rules, week: Week, index: Int) -> Bool {
 // Extends the run a slot at a time until it's long enough, on the side where that does less harm,
 // or else later. Returns none if blocked slots hem it in.
 fn grown(rules: Rules, week: Week, sliver: Run, paint: Paint) -> Run? {
-  proved require week.slot_minutes == rules.slot_minutes and sliver.fits(week)
+  require week.slot_minutes == rules.slot_minutes and sliver.fits(week)
   proved require sliver.length * week.slot_minutes < paint.min_minutes
   claim if result is some(run) { run.fits(week) and run.has(week, sliver.start) }
 
@@ -142,15 +144,16 @@ fn grown(rules: Rules, week: Week, sliver: Run, paint: Paint) -> Run? {
 type Room = same_paint | empty | other_paint | blocked
 
 fn room_at(rules: Rules, week: Week, index: Size, paint: Paint) -> Room {
-  proved require week.slot_minutes == rules.slot_minutes and index < week.slots.size
+  require week.slot_minutes == rules.slot_minutes and index < week.slots.size
 
   if week.holds(index, paint.name) { return :same_paint }
   if rules.is_blocked(week.cell_at(index)) { return :blocked }
   if week.slots[index] is none { :empty } else { :other_paint }
 }
 
-fn overwrite(rules: Rules, edit week: Week, run: Run, paint_at: fn(Size) -> Text?) {
-  proved require week.slot_minutes == rules.slot_minutes and run.fits(week)
+// This is inline so that a guard in `paint_at` can be proved from the index that it's given.
+inline fn overwrite(rules: Rules, edit week: Week, run: Run, paint_at: fn(Size) -> Text?) {
+  require week.slot_minutes == rules.slot_minutes and run.fits(week)
   claim week.slot_minutes == old week.slot_minutes
   claim every index, slot in week.slots {
     slot

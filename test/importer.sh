@@ -1,0 +1,36 @@
+#!/bin/sh
+# A program that says `must not panic` has to be able to use this package. It doesn't see all that
+# our own proofs do, so this adds the package to a new project, and proves it there.
+set -eu
+
+package=$PWD
+work=$(mktemp -d)
+trap 'rm -rf "$work"' EXIT
+
+stet new "$work/app" tool empty
+cd "$work/app"
+rm -f src/main.tests
+stet add "$package" local/weekpaint
+
+cat > src/main.stet <<'END'
+must not panic
+must terminate
+
+import local/weekpaint { Day, Key, Paint, Painter, Rules }
+
+const rules = Rules { slot_minutes: 30, paints: [Paint { name: "warm", min_minutes: 60 }] }
+
+fn main() {
+  var painter = Painter.new(rules)
+  painter.choose("warm")
+  painter.press(painter.rules.nearest_cell(3, 99))
+  painter.drag(painter.rules.nearest_cell(5, 20))
+  _ = painter.release()
+  _ = painter.copy_day(:thursday, Day.all)
+  for key in Key.all { _ = painter.press_key(key) }
+  painter.cancel()
+  _ = Painter.open(rules, painter.summary()).summary().lines()
+}
+END
+
+stet prove --thorough
