@@ -1,5 +1,8 @@
+import tasks
 import ./limits { BlockedTime }
 import ./pictures { picture_of, week_of }
+import ./spans { Span }
+import ./summaries { Group }
 
 const four_slots = Rules { slot_minutes: 360, paints: [Paint { name: "a" }, Paint { name: "b" }] }
 
@@ -84,6 +87,22 @@ test "a stroke that makes too many changes is previewed as such, and refused" {
 test "a saved week has to fit the slots and keep the rules" {
   expect open(four_slots, "c...") fails Violation.unknown_paint("c")
   expect open(four_slots, "a.......") fails SummaryError.misfit(:monday, _)
+}
+
+// Opening a week of one-minute slots takes about 1 MB.
+const small_memory = tasks.Limits { memory: 16 << 20 }
+
+test "a long name that no paint has is refused without filling memory" {
+  name = "x".repeat(50_000)
+  saved = Summary {
+    groups: [Group { days: Day.all, spans: [Span { start: 0, end: 1440, paint: name }] }],
+  }
+
+  rules = Rules { ..four_slots, slot_minutes: 1 }
+  expect tasks.isolated(
+    limits: small_memory,
+    () => Painter.open(rules, saved),
+  ) fails Violation.unknown_paint(name)
 }
 
 test "a copy replaces the target days, apart from their blocked slots" {
