@@ -53,7 +53,7 @@ There has to be a paint, and each needs its own name. A value that its field can
 ## Calls
 | Call | What it does |
 |-|-|
-| `Painter.new(rules)`, `Painter.open(rules, summary)` | Starts with an empty week, or a saved one. `open` fails if that doesn't fit the slots or breaks a limit. |
+| `Painter.new(rules)`, `Painter.open(rules, summary)` | Starts with an empty week, or a saved one. `open` fails if that has an unknown paint, doesn't fit the slots or breaks a limit. Use it, and not `expand`, for a summary from outside, since it checks the names before they're copied into slots. |
 | `choose(name)` | Chooses the paint. It starts as the first. |
 | `press(cell)` | Starts a stroke. It erases if that cell has the chosen paint, and otherwise paints. |
 | `drag(cell)` | Moves the cursor, which is the stroke's far corner. |

@@ -33,6 +33,12 @@ pub data Rules {
   first_day: Day = :monday,
 }
 
+internal fn Rules.has_paint(self, name: Str) -> Bool {
+  claim result == any paint in @paints { paint.name == name }
+
+  @paints.any(paint => paint.name == name)
+}
+
 pub fn Rules.column_of(self, day: Day) -> Size {
   claim result < 7 and @columns()[result] == day
 
@@ -113,9 +119,7 @@ pub fn Rules.violation(self, week: Week) -> Violation? {
   claim @is_verdict_on(week, result)
 
   for slot in week.slots {
-    if slot is some(name) and not @paints.any(paint => paint.name == name) {
-      return :unknown_paint(name)
-    }
+    if slot is some(name) and not @has_paint(name) { return :unknown_paint(name) }
   }
 
   for paint in @paints {

@@ -46,12 +46,34 @@ pub fn Painter.open(take rules: Rules, saved: Summary) -> Painter fails SummaryE
   claim if succeeds { result.rules == old rules and result.is_fresh() }
   claim if succeeds { result.week == saved.expand(rules.slot_minutes) }
   claim if fails Violation(violation) {
-    rules.are_broken_as(saved.expand(rules.slot_minutes), violation)
+    if saved.expand(rules.slot_minutes) returns week {
+      rules.are_broken_as(week, violation)
+    } else {
+      violation is :unknown_paint(name) and saved.has_paint(name) and not rules.has_paint(name)
+    }
+  }
+
+  // Expanding copies a name into each slot that it covers, so a long one could fill memory.
+  if first_unknown_paint(rules, saved) is some(name) {
+    proof summaries.keeps_paint(saved, rules.slot_minutes, name)
+    fail Violation.unknown_paint(name)
   }
 
   week = saved.expand(rules.slot_minutes)
   if rules.violation(week) is some(violation) { fail violation }
   starting_with(rules, week)
+}
+
+fn first_unknown_paint(rules: Rules, saved: Summary) -> Text? {
+  claim if result is some(name) { saved.has_paint(name) and not rules.has_paint(name) }
+
+  for day in Day.all {
+    for span in saved.spans_on(day) {
+      if not rules.has_paint(span.paint) { return span.paint }
+    }
+  }
+
+  none
 }
 
 fn starting_with(take rules: Rules, take week: Week) -> Painter {

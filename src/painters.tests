@@ -87,6 +87,7 @@ test "a stroke that makes too many changes is previewed as such, and refused" {
 test "a saved week has to fit the slots and keep the rules" {
   expect open(four_slots, "c...") fails Violation.unknown_paint("c")
   expect open(four_slots, "a.......") fails SummaryError.misfit(:monday, _)
+  expect open(four_slots, "a....... c.......") fails Violation.unknown_paint("c")
 }
 
 // Opening a week of one-minute slots takes about 1 MB.

@@ -103,6 +103,14 @@ pub fn Summary.spans_on(self, day: Day) -> [Span] {
   group.spans
 }
 
+pub spec fn Summary.has_paint(self, name: Str) -> Bool {
+  any day: Day {
+    any span in @spans_on(day) { span.paint == name }
+  }
+}
+
+// Each slot gets its own copy of its paint's name. For a summary from outside, use `Painter.open`,
+// which checks the names first.
 pub fn Summary.expand(self, slot_minutes: SlotMinutes) -> Week fails SummaryError {
   claim succeeds == (every day: Day { @is_usable_on(day, slot_minutes) })
   claim if succeeds { result.slot_minutes == slot_minutes }
@@ -151,6 +159,24 @@ pub proof fn expands_back(week: Week) {
         week.day(day),
         week.slot_minutes,
       )
+    }
+  }
+}
+
+pub proof fn keeps_paint(summary: Summary, slot_minutes: SlotMinutes, name: Str) {
+  require summary.has_paint(name)
+  claim if summary.expand(slot_minutes) returns week {
+    any slot in week.slots { slot == name }
+  }
+
+  if summary.expand(slot_minutes) returns week {
+    prove every day: Day {
+      every span in summary.spans_on(day) {
+        week.slots[week.index_of(Cell { day, slot: span.start / slot_minutes })] == span.paint
+      }
+    } by {
+      prove spans.covers(span, span.start / slot_minutes, slot_minutes)
+      prove week.day(day)[span.start / slot_minutes] == span.paint
     }
   }
 }
