@@ -42,3 +42,42 @@ test "a stroke that breaks a rule is flagged before it's released, and then refu
   session.send_event(mouse(:release(:left), 40, 0))
   expect screen(edit session, edit app).contains("Refused: Mon would have more than 6 changes")
 }
+
+// Returns the app once it has been sent these events.
+fn after(events: [tui.Event]) -> App {
+  var app = App { painter: Painter.new(rules) }, session = ui.Session.new((80, 24))
+  _ = screen(edit session, edit app)
+  for event in events {
+    session.send_event(event)
+    _ = screen(edit session, edit app)
+  }
+
+  app
+}
+
+const space: tui.Event = :key(:char(' '), :plain)
+
+test "a stroke can still shrink after another button is clicked" {
+  app = after([
+    mouse(:press(:left), 13, 0),
+    mouse(:drag(:left), 30, 6),
+    mouse(:press(:right), 30, 6),
+    mouse(:release(:right), 30, 6),
+    mouse(:drag(:left), 16, 0),
+    mouse(:release(:left), 16, 0),
+  ])
+
+  expect app.painter.summary().lines() == ["Mon: 06:30-08:30 warm"]
+}
+
+test "a drag outside the grid doesn't stretch or keep a typed stroke" {
+  app = after([
+    space,
+    mouse(:press(:left), 60, 9),
+    mouse(:drag(:left), 61, 9),
+    mouse(:release(:left), 61, 9),
+  ])
+
+  expect app.painter.summary().lines() == []
+  expect app.painter == after([space]).painter
+}
