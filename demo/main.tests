@@ -81,3 +81,70 @@ test "a drag outside the grid doesn't stretch or keep a typed stroke" {
   expect app.painter.summary().lines() == []
   expect app.painter == after([space]).painter
 }
+
+type Slot = Int where 0 <= it < 48
+type Line = Int where 0 <= it < 7
+type Outside = right_of_grid | below_grid | on_day_name | on_hours
+type TypedKey = space | right | down | escape
+
+// A click or a drag with a button that doesn't paint.
+data OtherButton { is_middle: Bool, slot: Slot, line: Line }
+
+type Gesture =
+  | key(TypedKey)
+  | stroke(first: (Slot, Line), detour: (Slot, Line), during: OtherButton?, last: (Slot, Line))
+  | other_button(OtherButton)
+  | drag_from(Outside, to: (Slot, Line))
+
+table event_of(key: TypedKey) -> tui.Event {
+  :space  => space
+  :right  => :key(:right, :plain)
+  :down   => :key(:down, :plain)
+  :escape => :key(:escape, :plain)
+}
+
+table place_of(outside: Outside) -> (Int, Int) {
+  :right_of_grid => (48, 3)
+  :below_grid    => (20, 7)
+  :on_day_name   => (-1, 3)
+  :on_hours      => (20, -1)
+}
+
+fn OtherButton.events(self) -> List<tui.Event> {
+  button: tui.Button = if @is_middle { :middle } else { :right }
+  acts: List<tui.MouseAction> = [:press(button), :drag(button), :release(button)]
+  acts.map(act => mouse(act, @slot, @line))
+}
+
+fn left_drag(first: (Int, Int), to: (Int, Int)) -> List<tui.Event> {
+  [mouse(:press(:left), first.0, first.1), mouse(:drag(:left), to.0, to.1)]
+}
+
+fn let_go_at(last: (Int, Int)) -> List<tui.Event> {
+  [mouse(:drag(:left), last.0, last.1), mouse(:release(:left), last.0, last.1)]
+}
+
+fn Gesture.events(self, has_strays: Bool) -> List<tui.Event> {
+  match self {
+    :key(key) => [event_of(key)]
+    :stroke(first, detour, during, last) => {
+      strays: List<tui.Event> = if has_strays and during is some(other) {
+        other.events()
+      } else {
+        []
+      }
+
+      left_drag(first, detour) + strays + let_go_at(last)
+    }
+    :other_button(other) if has_strays => other.events()
+    :drag_from(outside, to) if has_strays => left_drag(place_of(outside), to) + let_go_at(to)
+    :other_button(_) | :drag_from(_, _) => []
+  }
+}
+
+test "other buttons, and drags that start outside the grid, change nothing" (
+  gestures: List<Gesture>,
+) {
+  expect after(gestures.flat_map(gesture => gesture.events(has_strays: true))).painter
+    == after(gestures.flat_map(gesture => gesture.events(has_strays: false))).painter
+}
