@@ -18,7 +18,13 @@ const rules = Rules {
 const grid_left = 4
 const grid_top = 1
 
-type App { painter: Painter, notice: Text = "" }
+type App {
+  painter: Painter,
+  // The left button was pressed on the grid, and is still down. The painter can't tell who started
+  // its stroke, so only this button's drag and release are passed on.
+  is_dragging: Bool = false,
+  notice: Text = "",
+}
 
 table meaning_of(key: tui.Key) -> Key? {
   :left      => :earlier
@@ -45,14 +51,19 @@ fn App.handle(edit self, event: tui.Event) -> Bool {
       is_on_grid = rules.column_of(cell.day) == column and cell.slot == row
       match mouse.act {
         :press(:left) if is_on_grid => {
+          @is_dragging = true
           @painter.press(cell)
           []
         }
-        :drag(:left) => {
+        :drag(:left) if @is_dragging => {
           @painter.drag(cell)
           []
         }
-        :release(_) => @painter.release()
+        // The oldest terminals don't say which button was released.
+        :release(some(:left) | none) if @is_dragging => {
+          @is_dragging = false
+          @painter.release()
+        }
         else => return false
       }
     }

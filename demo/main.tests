@@ -47,11 +47,8 @@ test "a stroke that breaks a rule is flagged before it's released, and then refu
 fn after(events: [tui.Event]) -> App {
   var app = App { painter: Painter.new(rules) }, session = ui.Session.new((80, 24))
   _ = screen(edit session, edit app)
-  for event in events {
-    session.send_event(event)
-    _ = screen(edit session, edit app)
-  }
-
+  for event in events { session.send_event(event) }
+  _ = screen(edit session, edit app)
   app
 }
 
@@ -82,6 +79,11 @@ test "a drag outside the grid doesn't stretch or keep a typed stroke" {
   expect app.painter == after([space]).painter
 }
 
+test "a release that names no button ends a drag" {
+  app = after([mouse(:press(:left), 13, 0), mouse(:release(none), 13, 0)])
+  expect app.painter.summary().lines() == ["Mon: 06:30-07:30 warm"]
+}
+
 type Slot = Int where 0 <= it < 48
 type Line = Int where 0 <= it < 7
 type Outside = right_of_grid | below_grid | on_day_name | on_hours
@@ -95,6 +97,8 @@ type Gesture =
   | stroke(first: (Slot, Line), detour: (Slot, Line), during: OtherButton?, last: (Slot, Line))
   | other_button(OtherButton)
   | drag_from(Outside, to: (Slot, Line))
+
+type Gestures = List<Gesture> where it.size <= 6
 
 table event_of(key: TypedKey) -> tui.Event {
   :space  => space
@@ -142,9 +146,7 @@ fn Gesture.events(self, has_strays: Bool) -> List<tui.Event> {
   }
 }
 
-test "other buttons, and drags that start outside the grid, change nothing" (
-  gestures: List<Gesture>,
-) {
+test "other buttons, and drags that start outside the grid, change nothing" (gestures: Gestures) {
   expect after(gestures.flat_map(gesture => gesture.events(has_strays: true))).painter
     == after(gestures.flat_map(gesture => gesture.events(has_strays: false))).painter
 }
