@@ -40,6 +40,12 @@ test "the lines join neighboring days, and leave out empty ones" {
   expect Summary.of(Week.empty(60)).lines().is_empty()
 }
 
+test "a group with no days has no line" {
+  summary = Summary { groups: [Group { days: [], spans: [morning] }] }
+  expect summary.expand(360) == Week.empty(360)
+  expect summary.lines() == []
+}
+
 test "an error says where the summary is wrong" {
   span = Span { start: 545, end: 600, paint: "a" }
   expect "{SummaryError.repeated_day(:friday)}" == "Fri is in more than one group"
