@@ -46,6 +46,51 @@ test "a group with no days has no line" {
   expect summary.lines() == []
 }
 
+// Reads a line back as a person would.
+fn group_of(line: Str) -> Group {
+  (days, hours) = line.cut_text(": ")
+  Group {
+    days: days.split_text(", ").list().flat_map(range => days_of(range)),
+    spans: (hours else panic("a line has no hours")).split_text(", ").map(span => Span {
+      start: minute_of(span[..5]),
+      end: minute_of(span[6..11]),
+      paint: span[12..],
+    }),
+  }
+}
+
+fn days_of(range: Str) -> List<Day> {
+  (first, last) = range.cut('-')
+  copy Day.all[position_of(first)..position_of(last else first) + 1]
+}
+
+fn position_of(short_name: Str) -> Int {
+  Day.all.find_where(day => day.short_name == short_name) else panic("a line doesn't name a day")
+}
+
+fn minute_of(time: Str) -> Int {
+  (time[..2].to_int() else panic("no hour")) * 60 + (time[3..].to_int() else panic("no minute"))
+}
+
+type GroupNumber = Int where 0 <= it < 3
+
+test "the lines say just what the summary expands to" (
+  group_of_day: [GroupNumber?; 7],
+  times: [List<(spans.Minute, spans.Minute)>; 3],
+) {
+  summary = Summary {
+    groups: List.filled_by(3, number => Group {
+      days: Day.all.filter(day => group_of_day[Int(day)] == number),
+      spans: times[number]
+        .filter(((a, b)) => a != b)
+        .map(((a, b)) => Span { start: min(a, b), end: max(a, b), paint: "paint {number}" }),
+    }),
+  }
+
+  expect Summary { groups: summary.lines().map(line => group_of(line)) }.expand(1)
+    == summary.expand(1)
+}
+
 test "an error says where the summary is wrong" {
   span = Span { start: 545, end: 600, paint: "a" }
   expect "{SummaryError.repeated_day(:friday)}" == "Fri is in more than one group"
