@@ -16,9 +16,9 @@ pub type SummaryError =
   | repeated_day(Day)
   | misfit(Day, spans.Misfit)
 
-// Writes a line for each group that has paint, such as "Mon-Wed, Fri: 09:00-17:00 open".
+// Writes a line for each group that has days and paint, such as "Mon-Wed, Fri: 09:00-17:00 open".
 pub fn Summary.lines(self) -> List<Text> {
-  @groups.filter(group => not group.spans.is_empty()).map(group => {
+  @groups.filter(group => not group.days.is_empty() and not group.spans.is_empty()).map(group => {
     "{day_ranges(group.days)}: {group.spans.map(span => "{span}").join(", ")}"
   })
 }
