@@ -137,6 +137,7 @@ pub spec fn settles_stroke(
   :paint(paint) = action else return slivers.erases_slivers(rules, drawn, settled)
   any grown: Week {
     slivers.grows_or_undoes(rules, before, drawn, paint, grown)
+      and slivers.settles_each_sliver(rules, before, drawn, paint, grown)
       and slivers.erases_slivers(rules, grown, settled)
   }
 }

@@ -93,3 +93,12 @@ pub spec fn is_sliver(week: Week, run: Run, paint: Paint) -> Bool {
 pub spec fn is_in_sliver(week: Week, index: Int, paint: Paint) -> Bool {
   any run: Run { is_sliver(week, run, paint) and run.has(week, index) }
 }
+
+// Each of the run's slots has this paint, and together they last its minimum.
+pub spec fn is_long_enough(week: Week, run: Run, paint: Paint) -> Bool {
+  run.fits(week)
+    and run.length * week.slot_minutes >= paint.min_minutes
+    and every index, slot in week.slots {
+      if run.has(week, index) { slot == paint.name }
+    }
+}

@@ -1,5 +1,7 @@
 // Deals with the runs that an edit leaves too short.
 
+part growth
+
 import ./limits { Rules }
 import ./runs { Paint, Run }
 import ./weeks { Week }
@@ -12,11 +14,21 @@ pub fn grow_or_undo(rules: Rules, edit week: Week, before: Week, paint: Paint) {
   claim rules.keep_blocked(old week, week)
   claim if runs.has_no_sliver(old week, paint) { week == old week }
   claim grows_or_undoes(rules, before, old week, paint, week)
+  claim settles_each_sliver(rules, before, old week, paint, week)
 
-  for sliver in runs.slivers(week, paint) {
+  found = runs.slivers(week, paint)
+  for at, sliver in found {
     invariant rules.keep_blocked(old week, week)
     invariant grows_or_undoes(rules, before, old week, paint, week)
+    invariant every done in found[..at] {
+      every index in 0..week.slots.size {
+        if done.has(week, index) { is_settled(rules, before, old week, paint, week, index) }
+      }
+    }
 
+    spec so_far = week
+    proof room_is_as_drawn(rules, old week, week, paint)
+    prove can_paint(rules, old week, sliver, paint)
     if rules.slivers is :grow and grown(rules, week, sliver, paint) is some(run) {
       // The run still has the sliver's start, and is no longer than it has to be.
       prove every index in 0..week.slots.size {
@@ -26,8 +38,10 @@ pub fn grow_or_undo(rules: Rules, edit week: Week, before: Week, paint: Paint) {
       }
 
       overwrite(rules, edit week, run, _ => paint.name)
+      proof growing_settles(rules, before, old week, paint, so_far, run, week)
     } else {
       overwrite(rules, edit week, sliver, index => before.slots[index])
+      proof undoing_settles(rules, before, old week, paint, so_far, sliver, week)
     }
   }
 }
@@ -119,6 +133,19 @@ fn grown(rules: Rules, week: Week, sliver: Run, paint: Paint) -> Run? {
   require week.slot_minutes == rules.slot_minutes and sliver.fits(week)
   proved require sliver.length * week.slot_minutes < paint.min_minutes
   claim if result is some(run) { run.fits(week) and run.has(week, sliver.start) }
+  claim if result is some(run) and can_paint(rules, week, sliver, paint) {
+    can_paint(rules, week, run, paint)
+  }
+
+  claim every index in 0..week.slots.size {
+    if sliver.has(week, index) {
+      if result is some(run) {
+        run.has(week, index)
+      } else {
+        not has_room(rules, week, index, paint)
+      }
+    }
+  }
 
   // It's long enough, and wouldn't be with one slot fewer.
   claim if result is some(run) {
@@ -127,12 +154,21 @@ fn grown(rules: Rules, week: Week, sliver: Run, paint: Paint) -> Run? {
 
   var run = sliver
   while run.length * week.slot_minutes < paint.min_minutes {
+    invariant if can_paint(rules, week, sliver, paint) { can_paint(rules, week, run, paint) }
+    invariant every index in 0..week.slots.size {
+      if sliver.has(week, index) { run.has(week, index) }
+    }
+
     decreases paint.min_minutes - run.length * week.slot_minutes
 
     previous = week.previous(run.start)
     earlier = room_at(rules, week, previous, paint)
     later = room_at(rules, week, week.later(run.start, run.length), paint)
-    if earlier is :blocked and later is :blocked { return none }
+    if earlier is :blocked and later is :blocked {
+      proof hemmed_in(rules, week, run, paint)
+      return none
+    }
+
     if Int(earlier) < Int(later) { run.start = previous }
     run.length += 1
   }
