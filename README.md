@@ -72,7 +72,7 @@ There has to be a paint, and each needs its own name. A value that its field can
 These hold with any rules, and after any calls.
 - A painter has the rules that `new` or `open` was given, and no call changes them. No call or preview changes a blocked slot.
 - A stroke that has wandered and shrunk is the same as one that went straight to its last cell, and nothing of it is kept before it's released.
-- A stroke's first cell decides whether it paints or erases. Each cell of its preview is as it was drawn unless it's listed as adjusted, and releasing keeps exactly that preview.
+- A stroke's first cell decides whether it paints or erases. Each cell of its preview is as it was drawn unless it's listed as adjusted, and releasing keeps exactly that preview. Adjusted cells are on the grid, and each is listed once, in order from Monday.
 - A stroke or a copy that keeps the limits is accepted just as it was drawn. One that's only over the limit on changes is refused, and never trimmed. One that's refused leaves the week as it was.
 - A cell is only adjusted because of a sliver. With `:grow`, the stroke's own sliver grows to its minimum if blocked slots leave it room, and only takes cells that are less than that length away. Otherwise it gives way to what was there. Then the slivers that are left are erased, apart from their blocked slots and a copy's source day. With `:refuse`, nothing is adjusted.
 - An edit stays close to where it's made. It changes no cell that's further from the stroke's block, or from the copy's target days, than the minimum length of the paint in that cell. With `:grow`, add the minimum length of the stroke's paint.
@@ -86,8 +86,7 @@ Minimum lengths and the limit on changes are checked on every edit, and when a w
 
 ## What's only tested
 - Which side a sliver grows on, and that it stops as soon as it's long enough. It's also only tested that, with `:grow` or `:drop`, nothing but blocked paint gets a stroke refused over a sliver.
-- That `adjusted` is in order, and lists each cell once and nothing outside the grid.
 - The order of a summary's groups, its lines and its JSON, which span or day a `SummaryError` names, and the wording of errors.
 - Speed. test/largest.stet tries a slot for every minute, where an optimized build previews a stroke over the whole week in a millisecond or two.
 
-The first two are compared with a plain model in weekpaint.tests, after every call of generated sessions. Those have slots from half an hour to a day, up to four paints, minimums and blocked times that end inside a slot, keys, and calls in the middle of a stroke.
+The first is compared with a plain model in weekpaint.tests, after every call of generated sessions. Those have slots from half an hour to a day, up to four paints, minimums and blocked times that end inside a slot, keys, and calls in the middle of a stroke.

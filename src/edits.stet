@@ -19,6 +19,8 @@ pub data Preview {
   // Why the edit will be refused, if it will.
   violation: Violation?,
 }
+  // This isn't a claim, so that an importer's `must not panic` can rely on it without our proofs.
+  where every cell in adjusted { week.has(cell) }
 
 pub fn Action.paint_name(self) -> Text? {
   claim if self is :paint(paint) { result == paint.name } else { result is none }
@@ -110,10 +112,14 @@ fn preview_of(rules: Rules, drawn: Week, take settled: Week) -> Preview {
   Preview { adjusted, violation: rules.violation(settled), week: settled }
 }
 
+// The cells are just those in which the two weeks differ, in order from Monday's first.
 spec fn lists_differences(cells: [Cell], a: Week, b: Week) -> Bool {
-  a.slot_minutes == b.slot_minutes and every index in 0..a.slots.size {
-    cells.has(a.cell_at(index)) == (a.slots[index] != b.slots[index])
-  }
+  a.slot_minutes == b.slot_minutes
+    and (every cell in cells { b.has(cell) })
+    and (every at in 1..cells.size { b.index_of(cells[at - 1]) < b.index_of(cells[at]) })
+    and every index in 0..a.slots.size {
+      cells.has(a.cell_at(index)) == (a.slots[index] != b.slots[index])
+    }
 }
 
 // A drawing with no sliver is taken as it is, even if it's over the daily limit, and any cell that

@@ -25,6 +25,9 @@ pub fn Painter.press_key(edit self, key: Key) -> List<Cell> fails Violation {
   spec before = old self
 
   claim if fails or key is not (:toggle | :paste_day) { @week == old @week }
+  claim if succeeds {
+    every cell in result { @week.has(cell) }
+  }
 
   // A key that makes an edit keeps or refuses it just as `release` or `copy_day` would.
   claim if before.edit_by(key) is some(preview) {

@@ -140,6 +140,10 @@ pub fn Painter.release(edit self) -> List<Cell> fails Violation {
   claim if (old self).preview().violation is some(violation) { fails violation } else { succeeds }
   claim @week == if succeeds { (old self).preview().week } else { old @week }
   claim if succeeds { result == (old self).preview().adjusted }
+  claim if succeeds {
+    every cell in result { @week.has(cell) }
+  }
+
   claim identical(self, Painter { ..old self, week: @week, stroke: none })
 
   preview = @preview()
@@ -188,6 +192,10 @@ pub fn Painter.copy_day(edit self, source: Day, targets: [Day]) -> List<Cell> fa
   claim if previewed.violation is some(violation) { fails violation } else { succeeds }
   claim @week == if succeeds { previewed.week } else { old @week }
   claim if succeeds { result == previewed.adjusted }
+  claim if succeeds {
+    every cell in result { @week.has(cell) }
+  }
+
   claim @week.day(source) == (old @week).day(source)
   claim identical(self, Painter { ..old self, week: @week })
 

@@ -16,7 +16,7 @@ cat > src/main.stet <<'END'
 must not panic
 must terminate
 
-import local/weekpaint { Day, Key, Paint, Painter, Rules }
+import local/weekpaint { Cell, Day, Key, Paint, Painter, Rules }
 
 const rules = Rules { slot_minutes: 30, paints: [Paint { name: "warm", min_minutes: 60 }] }
 
@@ -25,9 +25,18 @@ fn main() {
   painter.choose("warm")
   painter.press(painter.rules.nearest_cell(3, 99))
   painter.drag(painter.rules.nearest_cell(5, 20))
-  _ = painter.release()
-  _ = painter.copy_day(:thursday, Day.all)
-  for key in Key.all { _ = painter.press_key(key) }
+  preview = painter.preview()
+  for cell in preview.adjusted { _ = preview.week.get(cell) }
+  for slot in 0..preview.week.slots_per_day() {
+    _ = painter.rules.is_blocked(Cell { day: :monday, slot })
+  }
+
+  for cell in painter.release() { _ = painter.week.get(cell) }
+  for cell in painter.copy_day(:thursday, Day.all) { _ = painter.week.get(cell) }
+  for key in Key.all {
+    for cell in painter.press_key(key) { _ = painter.week.get(cell) }
+  }
+
   painter.cancel()
   _ = Painter.open(rules, painter.summary()).summary().lines()
 }
