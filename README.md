@@ -79,6 +79,7 @@ These hold with any rules, and after any calls.
 - A copy never changes its source day.
 - Each key moves the cursor, or makes the edit, that it stands for. A stroke that's made with keys ends just like one that's dragged between the same cells, and `:cancel` leaves nothing of it.
 - A `Violation` is true of the week that's refused. A run of that paint starts on that day at that time and is too short, or that day is over the limit, or no paint has that name. A refused edit fails with the violation that its preview showed.
+- A `SummaryError` is true of the summary. That day is in two groups, or that span of it starts or ends inside a slot, or overlaps another paint.
 - A summary expands back to exactly the painted week. Each day is in one group, and two days share a group exactly when they match. A group's spans are in order, and no two of them could be one.
 - Every call ends, and none panics unless it runs out of memory, or is given a cell past the day's end or a value that its type can't hold. A program that imports the package can say `must not panic`, as the one in test/importer.sh does.
 
@@ -86,7 +87,7 @@ Minimum lengths and the limit on changes are checked on every edit, and when a w
 
 ## What's only tested
 - Which side a sliver grows on, and that it stops as soon as it's long enough. It's also only tested that, with `:grow` or `:drop`, nothing but blocked paint gets a stroke refused over a sliver.
-- The order of a summary's groups, its lines and its JSON, which span or day a `SummaryError` names, and the wording of errors.
+- The order of a summary's groups, its lines and its JSON, and the wording of errors.
 - Speed. test/largest.stet tries a slot for every minute, where an optimized build previews a stroke over the whole week in a millisecond or two.
 
 The first is compared with a plain model in weekpaint.tests, after every call of generated sessions. Those have slots from half an hour to a day, up to four paints, minimums and blocked times that end inside a slot, keys, and calls in the middle of a stroke.

@@ -45,6 +45,7 @@ pub fn Painter.open(take rules: Rules, saved: Summary) -> Painter fails SummaryE
   claim succeeds == (saved.expand(rules.slot_minutes) returns week and rules.allow(week))
   claim if succeeds { result.rules == old rules and result.is_fresh() }
   claim if succeeds { result.week == saved.expand(rules.slot_minutes) }
+  claim if fails SummaryError(error) { saved.is_wrong_as(error, rules.slot_minutes) }
   claim if fails Violation(violation) {
     if saved.expand(rules.slot_minutes) returns week {
       rules.are_broken_as(week, violation)

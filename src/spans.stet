@@ -65,6 +65,7 @@ pub fn to_slots(spans: [Span], slot_minutes: SlotMinutes) -> List<Text?> fails M
   claim if succeeds { result.size == minutes_per_day / slot_minutes }
   claim if succeeds { describes(spans, result, slot_minutes) }
   claim fails == not fit_together(spans, slot_minutes)
+  claim if fails Misfit(misfit) { misfit.is_true_of(spans, slot_minutes) }
 
   var slots = List<Text?>.filled(minutes_per_day / slot_minutes, none)
   for at, span in spans {
@@ -120,6 +121,16 @@ pub spec fn fit_together(spans: [Span], slot_minutes: SlotMinutes) -> Bool {
       every slot in 0..minutes_per_day / slot_minutes {
         if covers(a, slot, slot_minutes) and covers(b, slot, slot_minutes) { a.paint == b.paint }
       }
+    }
+  }
+}
+
+// The span that's named is one of these, and has the fault that it's said to.
+pub spec fn Misfit.is_true_of(self, spans: [Span], slot_minutes: SlotMinutes) -> Bool {
+  match self {
+    :between_slots(span) => spans.has(span) and not is_whole_slots(span, slot_minutes)
+    :overlaps_other_paint(span) => spans.has(span) and any other in spans {
+      other.paint != span.paint and other.start < span.end and span.start < other.end
     }
   }
 }

@@ -113,6 +113,7 @@ pub spec fn Summary.has_paint(self, name: Str) -> Bool {
 // which checks the names first.
 pub fn Summary.expand(self, slot_minutes: SlotMinutes) -> Week fails SummaryError {
   claim succeeds == (every day: Day { @is_usable_on(day, slot_minutes) })
+  claim if fails SummaryError(error) { @is_wrong_as(error, slot_minutes) }
   claim if succeeds { result.slot_minutes == slot_minutes }
   claim if succeeds {
     every day: Day {
@@ -141,6 +142,13 @@ pub fn Summary.expand(self, slot_minutes: SlotMinutes) -> Week fails SummaryErro
 pub spec fn Summary.is_usable_on(self, day: Day, slot_minutes: SlotMinutes) -> Bool {
   @groups.count(group => group.days.has(day)) <= 1
     and spans.fit_together(@spans_on(day), slot_minutes)
+}
+
+pub spec fn Summary.is_wrong_as(self, error: SummaryError, slot_minutes: SlotMinutes) -> Bool {
+  match error {
+    :repeated_day(day) => @groups.count(group => group.days.has(day)) > 1
+    :misfit(day, misfit) => misfit.is_true_of(@spans_on(day), slot_minutes)
+  }
 }
 
 pub proof fn expands_back(week: Week) {
