@@ -37,7 +37,7 @@ demo/main.stet is a whole editor for the terminal, with a mouse and keys. Build 
 |-|-|
 | `slot_minutes` | The length of a slot, which has to divide 24 hours. |
 | `paints` | Each kind's `name`, and the `min_minutes` that a run of it has to last. A run across midnight or the week's end is one run. |
-| `blocked` | Times that can't be changed, in minutes from midnight. One that ends before it starts goes on into the next day. A slot is blocked if any part of it is. |
+| `blocked` | Times that can't be changed, in minutes from midnight. One that ends before it starts goes on into the next day. Its `start` has to be less than 1440 and differ from its `end`, so a whole day is 0 to 1440, which is the default. A slot is blocked if any part of it is. |
 | `max_daily_changes` | How often a day may switch between paints, or between paint and empty. There's no limit by default. |
 | `slivers` | What happens to a run that an edit leaves too short. See below. |
 | `first_day` | The grid's first column. It's Monday by default. |
@@ -66,7 +66,7 @@ There has to be a paint, and each needs its own name. A value that its field can
 | `summary()` | Returns `groups` of matching `days`, each with its `spans` of minutes. It can be saved as JSON. Its `lines()` are for people, and `expand(slot_minutes)` returns the week. |
 | `rules.columns()`, `rules.is_blocked(cell)`, `rules.nearest_cell(column, row)` | Helps to draw the grid, and to find the cell for a pointer, even one that has left it. |
 
-`release`, `copy_day` and `press_key` return the cells that were adjusted, or fail with a `Violation` that can be shown to the user. Passing a cell whose slot is past the day's end is a bug in the caller, and panics. A Painter is an ordinary value, so for undo, keep a copy from before the edit.
+`release`, `copy_day` and `press_key` return the cells that were adjusted, or fail with a `Violation` that can be shown to the user. Passing a cell whose slot is past the day's end is a bug in the caller, and panics. A Painter is an ordinary value, so for undo, keep a copy from before the edit, and call its `cancel()` in case a stroke was under way.
 
 ## What's proved
 These hold with any rules, and after any calls.
@@ -88,6 +88,7 @@ Minimum lengths and the limit on changes are checked on every edit, and when a w
 ## What's only tested
 - Which side a sliver grows on, and that it stops as soon as it's long enough. It's also only tested that, with `:grow` or `:drop`, nothing but blocked paint gets a stroke refused over a sliver.
 - The order of a summary's groups, its lines and its JSON, and the wording of errors.
-- Speed. test/largest.stet tries a slot for every minute, where an optimized build previews a stroke over the whole week in a millisecond or two.
+- Speed. test/largest.stet tries a slot for every minute, where an optimized build previews a stroke over the whole week in a millisecond or two. Opening a summary takes time for each slot of each span, even where they overlap, so limit the size of one from outside. With one-minute slots, a megabyte of repeated spans takes about 4 seconds.
+- That `open` refuses a long, unknown name without filling memory.
 
 The first is compared with a plain model in weekpaint.tests, after every call of generated sessions. Those have slots from half an hour to a day, up to four paints, minimums and blocked times that end inside a slot, keys, and calls in the middle of a stroke.

@@ -58,6 +58,26 @@ test "a stroke that shrinks restores what its slivers took" {
   expect painter.preview().week == week_of("aaaaabb.")
 }
 
+test "a cell that a stroke leaves can still be adjusted for the sliver that's left" {
+  var painting = pressed(plain, "........", :monday, 2)
+  painting.drag(Cell { day: :monday, slot: 6 })
+  painting.drag(Cell { day: :monday, slot: 3 })
+  expect painting.release() == [Cell { day: :monday, slot: 4 }]
+  expect painting.week == week_of("..aaa...")
+
+  var erasing = pressed(plain, "aaaa....", :monday, 0)
+  erasing.drag(Cell { day: :monday, slot: 3 })
+  erasing.drag(Cell { day: :monday, slot: 2 })
+  expect erasing.release() == [Cell { day: :monday, slot: 3 }]
+  expect erasing.week == week_of("........")
+}
+
+test "a sliver doesn't change sides to keep the daily limit" {
+  rules = Rules { ..plain, max_daily_changes: 2 }
+  var painter = pressed(rules, "........ ..aaa...", :monday, 5)
+  expect painter.release() fails :too_many_changes(:tuesday, 2)
+}
+
 fn blocking(slots: [Size]) -> Rules {
   blocked =
     slots.map(slot => BlockedTime { days: [:monday], start: slot * 180, end: slot * 180 + 180 })
