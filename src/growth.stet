@@ -121,7 +121,6 @@ proof fn growing_settles(
     }
   }
 
-  prove runs.is_long_enough(after, run, paint)
   prove every other: Run {
     if runs.is_long_enough(so_far, other, paint) { runs.is_long_enough(after, other, paint) }
   }
@@ -164,7 +163,5 @@ proof fn undoing_settles(
     if rules.slivers is :grow and runs.is_long_enough(so_far, other, paint) {
       runs.is_long_enough(after, other, paint)
     }
-  } by {
-    prove if runs.is_long_enough(so_far, other, paint) { can_paint(rules, drawn, other, paint) }
   }
 }

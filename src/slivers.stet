@@ -18,6 +18,7 @@ pub fn grow_or_undo(rules: Rules, edit week: Week, before: Week, paint: Paint) {
 
   found = runs.slivers(week, paint)
   for at, sliver in found {
+    // Blocked slots stay as they were drawn, so each sliver has the room that it had at the start.
     invariant rules.keep_blocked(old week, week)
     invariant grows_or_undoes(rules, before, old week, paint, week)
     invariant every done in found[..at] {

@@ -184,7 +184,6 @@ pub proof fn keeps_paint(summary: Summary, slot_minutes: SlotMinutes, name: Str)
       }
     } by {
       prove spans.covers(span, span.start / slot_minutes, slot_minutes)
-      prove week.day(day)[span.start / slot_minutes] == span.paint
     }
   }
 }
