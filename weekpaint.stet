@@ -16,6 +16,8 @@ import ./src/summaries
 import ./src/weeks
 
 pub type Day = weeks.Day
+pub type ClockMinute = weeks.ClockMinute
+pub type CalendarTime = weeks.CalendarTime
 pub type Cell = weeks.Cell
 pub type SlotMinutes = weeks.SlotMinutes
 pub type Week = weeks.Week

@@ -1,11 +1,11 @@
 // Tests draw a week as a word for each day from Monday, with a letter for each slot's paint and a
 // dot for an empty slot, as in "aa.. .bb. .... .... .... .... ....".
 
-import ./weeks { Day, Week }
+import ./weeks { ClockMinute, Day, Week }
 
-pub fn week_of(picture: Str) -> Week {
+pub fn week_of(picture: Str, day_start: ClockMinute = 0) -> Week {
   days = picture.words().list()
-  var week = Week.empty(24 * 60 / days[0].size)
+  var week = Week.empty(24 * 60 / days[0].size, day_start)
   for index, day in days {
     week.set_day(Day.all[index], day.char_list()
       .map(c => if c == '.' { none } else { some("{c}") }))

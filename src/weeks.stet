@@ -22,20 +22,46 @@ pub fn Day.plus(self, days: Size) -> Day {
 // A slot's length has to divide the day, so that each day has the same slots.
 pub type SlotMinutes = Int where 1 <= it <= minutes_per_day and minutes_per_day % it == 0
 
-// One slot of one day. Slot 0 starts at midnight.
+// A time on the clock, in minutes from midnight.
+pub type ClockMinute = Int where 0 <= it < minutes_per_day
+
+// Minutes from the midnight before a grid day starts, which go on past 1440 into the next morning.
+pub type DayMinute = Int where 0 <= it < 2 * minutes_per_day
+
+// A calendar day, and a time on its clock.
+pub data CalendarTime { day: Day, minute: ClockMinute }
+
+// Counts the minutes since the midnight that starts Monday.
+pub spec fn CalendarTime.minute_of_week(self) -> Int { Int(@day) * 24 * 60 + @minute }
+
+// Returns the calendar day and clock time of one of a grid day's minutes.
+pub fn calendar_time(day: Day, minute: DayMinute) -> CalendarTime {
+  claim result.minute_of_week() == (Int(day) * 24 * 60 + minute) % (7 * 24 * 60)
+
+  if minute < minutes_per_day { return CalendarTime { day, minute } }
+
+  CalendarTime { day: day.plus(1), minute: minute - minutes_per_day }
+}
+
+// One slot of one grid day. That lasts 24 hours from the day start, where slot 0 begins, and is
+// named for the calendar day on which it starts.
 pub data Cell { day: Day, slot: Size }
 
 // The slots run from Monday's first to Sunday's last, and a position among them is an "index".
-pub type Week { pub readonly slot_minutes: SlotMinutes, internal slots: List<Text?> }
-  where slots.size == 7 * (minutes_per_day / slot_minutes)
+pub type Week {
+  pub readonly slot_minutes: SlotMinutes,
+  pub readonly day_start: ClockMinute,
+  internal slots: List<Text?>,
+} where slots.size == 7 * (minutes_per_day / slot_minutes) and day_start % slot_minutes == 0
 
 pub Week is Equal
 
-pub fn Week.empty(slot_minutes: SlotMinutes) -> Week {
-  claim result.slot_minutes == slot_minutes
+pub fn Week.empty(slot_minutes: SlotMinutes, day_start: ClockMinute = 0) -> Week {
+  require day_start % slot_minutes == 0
+  claim result.slot_minutes == slot_minutes and result.day_start == day_start
   claim every slot in result.slots { slot is none }
 
-  Week { slot_minutes, slots: List.filled(7 * (minutes_per_day / slot_minutes), none) }
+  Week { slot_minutes, day_start, slots: List.filled(7 * (minutes_per_day / slot_minutes), none) }
 }
 
 pub fn Week.slots_per_day(self) -> Size {
@@ -54,7 +80,49 @@ pub fn Week.get(self, cell: Cell) -> Text? {
   @slots[@index_of(cell)]
 }
 
-// Returns a day's slots, from midnight on.
+// Returns the cell that holds a calendar day and minute.
+pub fn Week.cell_holding(self, time: CalendarTime) -> Cell {
+  claim @has(result)
+  claim @index_of(result)
+    == (time.minute_of_week() - @day_start).floor_mod(7 * 24 * 60) / @slot_minutes
+
+  if time.minute >= @day_start {
+    Cell { day: time.day, slot: (time.minute - @day_start) / @slot_minutes }
+  } else {
+    Cell {
+      day: time.day.plus(6),
+      slot: (time.minute + minutes_per_day - @day_start) / @slot_minutes,
+    }
+  }
+}
+
+// Returns the calendar day and minute at which a cell begins.
+pub fn Week.start_of(self, cell: Cell) -> CalendarTime {
+  require @has(cell)
+  claim result.minute_of_week() == (@day_start + @index_of(cell) * @slot_minutes) % (7 * 24 * 60)
+  claim @cell_holding(result) == cell
+
+  calendar_time(cell.day, @day_start + cell.slot * @slot_minutes)
+}
+
+pub spec fn Week.paint_at(self, time: CalendarTime) -> Text? { @get(@cell_holding(time)) }
+
+// Returns the same hours, on a grid whose days start at another time.
+internal fn Week.starting_at(self, day_start: ClockMinute) -> Week {
+  require day_start % @slot_minutes == 0
+  claim result.slot_minutes == @slot_minutes and result.day_start == day_start
+  claim every time: CalendarTime { result.paint_at(time) == @paint_at(time) }
+  claim if day_start == @day_start { result == self }
+
+  first = @index_of(@cell_holding(CalendarTime { day: :monday, minute: day_start }))
+  Week {
+    slot_minutes: @slot_minutes,
+    day_start,
+    slots: List.filled_by(@slots.size, index => @slots[@later(first, index)]),
+  }
+}
+
+// Returns a grid day's slots, from the day start on.
 pub fn Week.day(self, day: Day) -> [Text?] {
   claim result.size == @slots_per_day()
   claim every slot, paint in result { paint == @slots[@index_of(Cell { day, slot })] }
@@ -65,7 +133,7 @@ pub fn Week.day(self, day: Day) -> [Text?] {
 
 internal fn Week.set_day(edit self, day: Day, slots: [Text?]) {
   require slots.size == @slots_per_day()
-  claim @slot_minutes == old @slot_minutes
+  claim @slot_minutes == old @slot_minutes and @day_start == old @day_start
   claim @day(day) == slots
   claim every other: Day { other == day or @day(other) == (old self).day(other) }
   claim every index, slot in @slots {
@@ -128,8 +196,8 @@ internal spec fn Week.slots_between(self, a: Int, b: Int) -> Int {
   min(@steps_from(a, b), @steps_from(b, a))
 }
 
-// Counts the day's slots that differ from the slot before, which at midnight is the last one of the
-// day before.
+// Counts the grid day's slots that differ from the slot before, which at the day start is the last
+// one of the day before.
 pub fn Week.changes_on(self, day: Day) -> Size {
   claim result == range_list(0, @slots_per_day()).count(slot => @changes_at(day, slot))
 

@@ -19,3 +19,22 @@ test "a change at midnight belongs to the day that starts" {
   week = week_of(".ab. ...a .... ...a aaaa a... ...b")
   expect Day.all.map(day => week.changes_on(day)) == [4, 1, 1, 1, 0, 1, 1]
 }
+
+test "Sunday's grid day runs into Monday morning" {
+  week = Week.empty(30, day_start: 6 * 60)
+  expect week.cell_holding(CalendarTime { day: :monday, minute: 359 })
+    == Cell { day: :sunday, slot: 47 }
+  expect week.cell_holding(CalendarTime { day: :monday, minute: 360 })
+    == Cell { day: :monday, slot: 0 }
+  expect week.start_of(Cell { day: :sunday, slot: 35 })
+    == CalendarTime { day: :sunday, minute: 1410 }
+  expect week.start_of(Cell { day: :sunday, slot: 36 }) == CalendarTime { day: :monday, minute: 0 }
+}
+
+test "a week keeps its hours when its days start later or earlier" {
+  at_midnight = week_of("ab.c d... .... .... .... .... ...e")
+  at_noon = week_of(".cd. .... .... .... .... .... .eab", day_start: 720)
+  expect at_midnight.starting_at(720) == at_noon
+  expect at_noon.starting_at(0) == at_midnight
+  expect at_noon.starting_at(720) == at_noon
+}
