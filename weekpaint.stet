@@ -23,6 +23,7 @@ pub type SlotMinutes = weeks.SlotMinutes
 pub type Week = weeks.Week
 
 pub type Minute = spans.Minute
+pub type DayMinute = weeks.DayMinute
 pub type Span = spans.Span
 pub type Misfit = spans.Misfit
 pub type Group = summaries.Group

@@ -60,7 +60,7 @@ pub fn Painter.open(take rules: Rules, saved: Summary) -> Painter fails SummaryE
     fail Violation.unknown_paint(name)
   }
 
-  week = saved.expand(rules.slot_minutes)
+  week = saved.expand(rules.slot_minutes).starting_at(0)
   if rules.violation(week) is some(violation) { fail violation }
   starting_with(rules, week)
 }

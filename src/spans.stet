@@ -1,16 +1,25 @@
-// Turns one day's slots into spans of minutes, and back.
+// Turns one grid day's slots into spans of minutes, and back.
 
 import json { Json }
-import ./weeks { SlotMinutes, minutes_per_day }
+import ./weeks { ClockMinute, DayMinute, SlotMinutes, minutes_per_day }
 
 // Minutes since midnight. 1440 is the midnight that ends the day.
 pub type Minute = Int where 0 <= it <= minutes_per_day
 
-// Paint from `start` up to `end`, within one day.
-pub data Span is Json { start: Minute, end: Minute, paint: Text } where start < end
+// Paint from `start` up to `end`, within one grid day. They count from midnight and not from the
+// day start, so a reader that ignores the day start can't take them for other hours.
+pub data Span is Json { start: DayMinute, end: DayMinute, paint: Text } where start < end
 
 pub Span is Shown {
-  fn text(self) -> Text { "{clock_time(@start)}-{clock_time(@end)} {@paint}" }
+  fn text(self) -> Text {
+    start = clock_time(@start % minutes_per_day)
+    end = clock_time(if @end > minutes_per_day { @end - minutes_per_day } else { @end })
+    "{start}-{end} {@paint}{if @start >= minutes_per_day { " (next day)" } else { "" }}"
+  }
+}
+
+pub fn Span.is_in_day(self, day_start: ClockMinute) -> Bool {
+  day_start <= @start and @end <= day_start + minutes_per_day
 }
 
 pub fn clock_time(minute: Minute) -> Text {
@@ -18,23 +27,34 @@ pub fn clock_time(minute: Minute) -> Text {
 }
 
 // Lists the day's stretches of paint in order, each as long as it can be.
-pub fn from_slots(slots: [Text?], slot_minutes: SlotMinutes) -> List<Span> {
+pub fn from_slots(
+  slots: [Text?],
+  slot_minutes: SlotMinutes,
+  day_start: ClockMinute = 0,
+) -> List<Span> {
   require slots.size * slot_minutes <= minutes_per_day
-  claim describes(result, slots, slot_minutes)
+  claim describes(result, slots, slot_minutes, day_start)
+  claim every span in result { span.is_in_day(day_start) }
   claim is_compact(result)
 
   var spans = List<Span>(), first = 0
   while first < slots.size {
     invariant if spans.last() is some(last) {
-      last.end <= first * slot_minutes
-        and (last.end < first * slot_minutes or first == slots.size or slots[first] != last.paint)
+      last.end <= day_start + first * slot_minutes
+        and (last.end < day_start + first * slot_minutes
+          or first == slots.size
+          or slots[first] != last.paint)
     }
 
     decreases slots.size - first
 
     end = end_of_stretch(slots, first)
     if slots[first] is some(paint) {
-      spans.push(Span { start: first * slot_minutes, end: end * slot_minutes, paint })
+      spans.push(Span {
+        start: day_start + first * slot_minutes,
+        end: day_start + end * slot_minutes,
+        paint,
+      })
     }
 
     first = end
@@ -61,21 +81,23 @@ fn end_of_stretch(slots: [Text?], first: Size) -> Size {
 pub type Misfit = between_slots(Span) | overlaps_other_paint(Span)
 
 // The spans may come in any order, and those of one paint may overlap.
-pub fn to_slots(spans: [Span], slot_minutes: SlotMinutes) -> List<Text?> fails Misfit {
+pub fn to_slots(spans: [Span], slot_minutes: SlotMinutes, day_start: ClockMinute = 0) -> List<Text?>
+    fails Misfit {
+  require day_start % slot_minutes == 0, spans.all(span => span.is_in_day(day_start))
   claim if succeeds { result.size == minutes_per_day / slot_minutes }
-  claim if succeeds { describes(spans, result, slot_minutes) }
-  claim fails == not fit_together(spans, slot_minutes)
+  claim if succeeds { describes(spans, result, slot_minutes, day_start) }
+  claim fails == not fit_together(spans, slot_minutes, day_start)
   claim if fails Misfit(misfit) { misfit.is_true_of(spans, slot_minutes) }
 
   var slots = List<Text?>.filled(minutes_per_day / slot_minutes, none)
   for at, span in spans {
     // A later span never undoes an earlier one, since it can only overlap the same paint.
-    invariant describes(spans[..at], slots, slot_minutes)
+    invariant describes(spans[..at], slots, slot_minutes, day_start)
 
     if span.start % slot_minutes != 0 or span.end % slot_minutes != 0 { fail :between_slots(span) }
 
-    first = span.start / slot_minutes
-    end = span.end / slot_minutes
+    first = (span.start - day_start) / slot_minutes
+    end = (span.end - day_start) / slot_minutes
     for slot in first..end {
       if slots[slot] is some(paint) and paint != span.paint { fail :overlaps_other_paint(span) }
     }
@@ -86,25 +108,43 @@ pub fn to_slots(spans: [Span], slot_minutes: SlotMinutes) -> List<Text?> fails M
   slots
 }
 
-pub spec fn covers(span: Span, slot: Int, slot_minutes: SlotMinutes) -> Bool {
-  span.start / slot_minutes <= slot < span.end / slot_minutes
+pub spec fn covers(
+  span: Span,
+  slot: Int,
+  slot_minutes: SlotMinutes,
+  day_start: ClockMinute,
+) -> Bool {
+  (span.start - day_start) / slot_minutes <= slot < (span.end - day_start) / slot_minutes
 }
 
 pub spec fn is_whole_slots(span: Span, slot_minutes: SlotMinutes) -> Bool {
   span.start % slot_minutes == 0 and span.end % slot_minutes == 0
 }
 
-pub spec fn is_true_of(span: Span, slots: [Text?], slot_minutes: SlotMinutes) -> Bool {
+pub spec fn is_true_of(
+  span: Span,
+  slots: [Text?],
+  slot_minutes: SlotMinutes,
+  day_start: ClockMinute,
+) -> Bool {
   is_whole_slots(span, slot_minutes) and every slot in 0..slots.size {
-    if covers(span, slot, slot_minutes) { slots[slot] is some(paint) and paint == span.paint }
+    if covers(span, slot, slot_minutes, day_start) {
+      slots[slot] is some(paint) and paint == span.paint
+    }
   }
 }
 
 // The spans cover exactly the painted slots, each with its own paint.
-pub spec fn describes(spans: [Span], slots: [Text?], slot_minutes: SlotMinutes) -> Bool {
-  (every span in spans { is_true_of(span, slots, slot_minutes) }) and every slot in 0..slots.size {
-    slots[slot] is none or any span in spans { covers(span, slot, slot_minutes) }
-  }
+pub spec fn describes(
+  spans: [Span],
+  slots: [Text?],
+  slot_minutes: SlotMinutes,
+  day_start: ClockMinute,
+) -> Bool {
+  (every span in spans { is_true_of(span, slots, slot_minutes, day_start) })
+    and every slot in 0..slots.size {
+      slots[slot] is none or any span in spans { covers(span, slot, slot_minutes, day_start) }
+    }
 }
 
 // The spans are in order, and no two of them could be one.
@@ -115,11 +155,13 @@ pub spec fn is_compact(spans: [Span]) -> Bool {
   }
 }
 
-pub spec fn fit_together(spans: [Span], slot_minutes: SlotMinutes) -> Bool {
+pub spec fn fit_together(spans: [Span], slot_minutes: SlotMinutes, day_start: ClockMinute) -> Bool {
   (every span in spans { is_whole_slots(span, slot_minutes) }) and every a in spans {
     every b in spans {
       every slot in 0..minutes_per_day / slot_minutes {
-        if covers(a, slot, slot_minutes) and covers(b, slot, slot_minutes) { a.paint == b.paint }
+        if covers(a, slot, slot_minutes, day_start) and covers(b, slot, slot_minutes, day_start) {
+          a.paint == b.paint
+        }
       }
     }
   }
@@ -135,12 +177,19 @@ pub spec fn Misfit.is_true_of(self, spans: [Span], slot_minutes: SlotMinutes) ->
   }
 }
 
-pub proof fn reads_back(slots: [Text?], slot_minutes: SlotMinutes) {
-  require slots.size == minutes_per_day / slot_minutes
-  claim to_slots(from_slots(slots, slot_minutes), slot_minutes) == slots
+pub proof fn reads_back(slots: [Text?], slot_minutes: SlotMinutes, day_start: ClockMinute) {
+  require slots.size == minutes_per_day / slot_minutes, day_start % slot_minutes == 0
+  claim to_slots(from_slots(slots, slot_minutes, day_start), slot_minutes, day_start) == slots
 }
 
-pub proof fn describes_one_day(spans: [Span], a: [Text?], b: [Text?], slot_minutes: SlotMinutes) {
-  require a.size == b.size, describes(spans, a, slot_minutes), describes(spans, b, slot_minutes)
+pub proof fn describes_one_day(
+  spans: [Span],
+  a: [Text?],
+  b: [Text?],
+  slot_minutes: SlotMinutes,
+  day_start: ClockMinute,
+) {
+  require a.size == b.size
+  require describes(spans, a, slot_minutes, day_start), describes(spans, b, slot_minutes, day_start)
   claim a == b
 }

@@ -2,19 +2,39 @@
 
 import json { Json }
 import ./spans { Span }
-import ./weeks { Cell, Day, SlotMinutes, Week }
+import ./weeks { Cell, ClockMinute, Day, SlotMinutes, Week, minutes_per_day }
 
-// Days that have the same hours. If they have no paint, there are no spans.
+// Grid days that have the same hours. If they have no paint, there are no spans.
 pub data Group { days: List<Day>, spans: List<Span> }
 
 // A summary is in minutes and names, so it outlives a change to the slot size or to the order of
 // the paints.
-pub data Summary is Json { groups: List<Group> }
+pub data Summary { day_start: ClockMinute = 0, groups: List<Group> }
+  where every group in groups {
+    every span in group.spans { span.is_in_day(day_start) }
+  }, "has a span that's outside the 24 hours from its day start"
+
+// A week that starts at midnight is saved just as it was before there were day starts.
+Summary is Json { omits_defaults = true }
 
 pub type SummaryError =
   // A day's second group might be meant to add to its first or to replace it.
   | repeated_day(Day)
+  // This also covers a day start that's inside a slot, which `misfit_day_start` picks out. A case
+  // of its own would stop every importer that matches on these from compiling.
   | misfit(Day, spans.Misfit)
+
+// Returns the saved day start, if the error is that it falls inside a slot. The span that doesn't
+// fit is then a whole grid day, with no paint.
+pub fn SummaryError.misfit_day_start(self) -> ClockMinute? {
+  :misfit(_, :between_slots(span)) = self else return none
+  start = try ClockMinute.of(span.start)
+  if start > 0 and span == whole_day(start) { start } else { none }
+}
+
+fn whole_day(day_start: ClockMinute) -> Span {
+  Span { start: day_start, end: day_start + minutes_per_day, paint: "" }
+}
 
 // Writes a line for each group that has days and paint, such as "Mon-Wed, Fri: 09:00-17:00 open".
 pub fn Summary.lines(self) -> List<Text> {
@@ -36,6 +56,10 @@ fn day_ranges(days: [Day]) -> Text {
 
 SummaryError is Shown {
   fn text(self) -> Text {
+    if @misfit_day_start() is some(start) {
+      return "the saved day start, {spans.clock_time(start)}, is inside a slot"
+    }
+
     match self {
       :repeated_day(day) => "{day.short_name} is in more than one group"
       :misfit(day, :between_slots(span)) => "{day.short_name} {span} starts or ends inside a slot"
@@ -46,11 +70,12 @@ SummaryError is Shown {
 
 // Each day is in one group, and the groups are in the order of their first days, from Monday.
 pub fn Summary.of(week: Week) -> Summary {
+  claim result.day_start == week.day_start
   claim every day: Day { result.groups.count(group => group.days.has(day)) == 1 }
   claim every group in result.groups { not group.days.is_empty() and spans.is_compact(group.spans) }
   claim every group in result.groups {
     every day in group.days {
-      group.spans == spans.from_slots(week.day(day), week.slot_minutes)
+      group.spans == spans.from_slots(week.day(day), week.slot_minutes, week.day_start)
     }
   }
 
@@ -84,11 +109,11 @@ pub fn Summary.of(week: Week) -> Summary {
 
     groups.push(Group {
       days: Day.all.filter(other => week.day(other) == week.day(day)),
-      spans: spans.from_slots(week.day(day), week.slot_minutes),
+      spans: spans.from_slots(week.day(day), week.slot_minutes, week.day_start),
     })
   }
 
-  Summary { groups }
+  Summary { day_start: week.day_start, groups }
 }
 
 // A day that's in no group is empty.
@@ -109,30 +134,39 @@ pub spec fn Summary.has_paint(self, name: Str) -> Bool {
   }
 }
 
-// Each slot gets its own copy of its paint's name. For a summary from outside, use `Painter.open`,
-// which checks the names first.
+// Returns the week with the summary's own day start. Each slot gets its own copy of its paint's
+// name. For a summary from outside, use `Painter.open`, which checks the names first.
 pub fn Summary.expand(self, slot_minutes: SlotMinutes) -> Week fails SummaryError {
-  claim succeeds == (every day: Day { @is_usable_on(day, slot_minutes) })
+  claim succeeds
+    == (@day_start % slot_minutes == 0 and every day: Day { @is_usable_on(day, slot_minutes) })
   claim if fails SummaryError(error) { @is_wrong_as(error, slot_minutes) }
-  claim if succeeds { result.slot_minutes == slot_minutes }
+  claim if succeeds {
+    result.slot_minutes == slot_minutes and result.day_start == @day_start
+  }
+
   claim if succeeds {
     every day: Day {
-      spans.describes(@spans_on(day), result.day(day), slot_minutes)
+      spans.describes(@spans_on(day), result.day(day), slot_minutes, @day_start)
     }
   }
 
-  var week = Week.empty(slot_minutes)
+  if @day_start % slot_minutes != 0 { fail :misfit(:monday, :between_slots(whole_day(@day_start))) }
+
+  var week = Week.empty(slot_minutes, @day_start)
   for at, day in Day.all {
     invariant every done: Day {
       if Int(done) < at {
         @is_usable_on(done, slot_minutes)
-          and spans.describes(@spans_on(done), week.day(done), slot_minutes)
+          and spans.describes(@spans_on(done), week.day(done), slot_minutes, @day_start)
       }
     }
 
     if @groups.count(group => group.days.has(day)) > 1 { fail :repeated_day(day) }
 
-    slots = spans.to_slots(@spans_on(day), slot_minutes) catch misfit { fail :misfit(day, misfit) }
+    slots = spans.to_slots(@spans_on(day), slot_minutes, @day_start) catch misfit {
+      fail :misfit(day, misfit)
+    }
+
     week.set_day(day, slots)
   }
 
@@ -141,10 +175,14 @@ pub fn Summary.expand(self, slot_minutes: SlotMinutes) -> Week fails SummaryErro
 
 pub spec fn Summary.is_usable_on(self, day: Day, slot_minutes: SlotMinutes) -> Bool {
   @groups.count(group => group.days.has(day)) <= 1
-    and spans.fit_together(@spans_on(day), slot_minutes)
+    and spans.fit_together(@spans_on(day), slot_minutes, @day_start)
 }
 
 pub spec fn Summary.is_wrong_as(self, error: SummaryError, slot_minutes: SlotMinutes) -> Bool {
+  if error.misfit_day_start() is some(start) {
+    return start == @day_start and start % slot_minutes != 0
+  }
+
   match error {
     :repeated_day(day) => @groups.count(group => group.days.has(day)) > 1
     :misfit(day, misfit) => misfit.is_true_of(@spans_on(day), slot_minutes)
@@ -156,7 +194,7 @@ pub proof fn expands_back(week: Week) {
 
   summary = Summary.of(week)
   prove every day: Day {
-    spans.describes(summary.spans_on(day), week.day(day), week.slot_minutes)
+    spans.describes(summary.spans_on(day), week.day(day), week.slot_minutes, week.day_start)
   }
 
   if summary.expand(week.slot_minutes) returns expanded {
@@ -166,6 +204,7 @@ pub proof fn expands_back(week: Week) {
         expanded.day(day),
         week.day(day),
         week.slot_minutes,
+        week.day_start,
       )
     }
   }
@@ -180,10 +219,16 @@ pub proof fn keeps_paint(summary: Summary, slot_minutes: SlotMinutes, name: Str)
   if summary.expand(slot_minutes) returns week {
     prove every day: Day {
       every span in summary.spans_on(day) {
-        week.slots[week.index_of(Cell { day, slot: span.start / slot_minutes })] == span.paint
+        slot = (span.start - summary.day_start) / slot_minutes
+        week.slots[week.index_of(Cell { day, slot })] == span.paint
       }
     } by {
-      prove spans.covers(span, span.start / slot_minutes, slot_minutes)
+      prove spans.covers(
+        span,
+        (span.start - summary.day_start) / slot_minutes,
+        slot_minutes,
+        summary.day_start,
+      )
     }
   }
 }

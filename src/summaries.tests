@@ -51,11 +51,17 @@ fn group_of(line: Str) -> Group {
   (days, hours) = line.cut_text(": ")
   Group {
     days: days.split_text(", ").list().flat_map(range => days_of(range)),
-    spans: (hours else panic("a line has no hours")).split_text(", ").map(span => Span {
-      start: minute_of(span[..5]),
-      end: minute_of(span[6..11]),
-      paint: span[12..],
-    }),
+    spans: (hours else panic("a line has no hours")).split_text(", ").map(span => span_of(span)),
+  }
+}
+
+fn span_of(text: Str) -> Span {
+  start = minute_of(text[..5]) + if text.ends_with(" (next day)") { 1440 } else { 0 }
+  end = minute_of(text[6..11])
+  Span {
+    start,
+    end: if end > start { end } else { end + 1440 },
+    paint: text[12..].trim_suffix(" (next day)"),
   }
 }
 
@@ -75,19 +81,23 @@ fn minute_of(time: Str) -> Int {
 type GroupNumber = Int where 0 <= it < 3
 
 test "the lines say just what the summary expands to" (
+  day_start: ClockMinute,
   group_of_day: [GroupNumber?; 7],
   times: [List<(spans.Minute, spans.Minute)>; 3],
 ) {
   summary = Summary {
+    day_start,
     groups: List.filled_by(3, number => Group {
       days: Day.all.filter(day => group_of_day[Int(day)] == number),
-      spans: times[number]
-        .filter(((a, b)) => a != b)
-        .map(((a, b)) => Span { start: min(a, b), end: max(a, b), paint: "paint {number}" }),
+      spans: times[number].filter(((a, b)) => a != b).map(((a, b)) => Span {
+        start: day_start + min(a, b),
+        end: day_start + max(a, b),
+        paint: "paint {number}",
+      }),
     }),
   }
 
-  expect Summary { groups: summary.lines().map(line => group_of(line)) }.expand(1)
+  expect Summary { day_start, groups: summary.lines().map(line => group_of(line)) }.expand(1)
     == summary.expand(1)
 }
 
@@ -104,4 +114,56 @@ test "a paint of any name comes back from JSON" (paint: Text) {
   summary = Summary { groups: [Group { days: [:sunday], spans: [Span { ..morning, paint }] }] }
   saved = json.encode(Summary.of(summary.expand(360)))
   expect json.decode<Summary>(saved).expand(360) == summary.expand(360)
+}
+
+fn line_from_six(monday: Str) -> Text {
+  Summary.of(week_of(monday, day_start: 360)).lines().join("; ")
+}
+
+test line_from_six {
+  "aaaa"      => "Mon: 06:00-06:00 a"
+  "..a."      => "Mon: 18:00-24:00 a"
+  "a.aa"      => "Mon: 06:00-12:00 a, 18:00-06:00 a"
+  "..ab"      => "Mon: 18:00-24:00 a, 00:00-06:00 b (next day)"
+  "...a a..." => "Mon: 00:00-06:00 a (next day); Tue: 06:00-12:00 a"
+}
+
+const overnight =
+  `{"day_start":360,"groups":[{"days":["monday"],"spans":[{"start":1080,"end":1800,"paint":"a"}]},`
+    + `{"days":["tuesday","wednesday","thursday","friday","saturday","sunday"],"spans":[]}]}`
+
+test "a saved summary carries its day start" {
+  week = week_of("..aa", day_start: 360)
+  expect json.encode(Summary.of(week)) == overnight
+  expect json.decode<Summary>(overnight).expand(360) == week
+}
+
+test "a saved day start has to be a time on the clock" {
+  saved = overnight.replace("360", each("1440", "-30"))
+  expect json.decode<Summary>(saved) fails json.Error { path: "day_start", .. }
+}
+
+test "a saved span has to be inside its grid day" {
+  (time, outside) = each(("1080", "359"), ("1800", "1801"), (`"day_start":360,`, ""))
+  expect json.try_decode<Summary>(overnight.replace(time, outside)) is none
+}
+
+fn hourly_error(day_start: ClockMinute, saturday: [Span]) -> Text {
+  summary = Summary { day_start, groups: [Group { days: [:saturday], spans: saturday }] }
+  _ = summary.expand(60) catch error { return "{error}" }
+  "none"
+}
+
+test "an error gives a span as its line would" {
+  late = Span { start: 22 * 60, end: 27 * 60, paint: "a" }
+  expect hourly_error(360, [Span { ..late, end: 25 * 60 + 15 }])
+    == "Sat 22:00-01:15 a starts or ends inside a slot"
+  expect hourly_error(360, [late, Span { start: 26 * 60, end: 28 * 60, paint: "b" }])
+    == "Sat 02:00-04:00 b (next day) overlaps another paint"
+}
+
+test "a day start isn't rounded, even if the spans fit the slots" {
+  expect hourly_error(390, []) == "the saved day start, 06:30, is inside a slot"
+  expect hourly_error(390, [Span { start: 420, end: 480, paint: "a" }])
+    == "the saved day start, 06:30, is inside a slot"
 }
