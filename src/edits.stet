@@ -85,8 +85,8 @@ pub fn copy_day(rules: Rules, week: Week, source: Day, targets: [Day]) -> Previe
   if rules.slivers is not :refuse {
     slivers.erase(rules, edit settled)
 
-    // The copy may have cut a run that leaves the source at midnight. Erasing what's left would
-    // spoil the very day that was wanted, so it's put back, and the copy is then refused.
+    // The copy may have cut a run that leaves the source at the day start. Erasing what's left
+    // would spoil the very day that was wanted, so it's put back, and the copy is then refused.
     settled.set_day(source, week.day(source))
     prove every index in 0..week.slots.size {
       if week.cell_at(index).day == source {

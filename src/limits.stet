@@ -2,10 +2,10 @@
 
 import ./runs { Paint }
 import ./spans { Minute }
-import ./weeks { Cell, Day, SlotMinutes, Week, minutes_per_day }
+import ./weeks { Cell, ClockMinute, Day, SlotMinutes, Week, minutes_per_day }
 
-// A time on each of `days` that can't be changed. If `end` is before `start`, it ends on the next
-// day. The two can't be equal, since that could mean no time or all day.
+// A clock time on each of these calendar days that can't be changed. If `end` is before `start`, it
+// ends on the next day. The two can't be equal, since that could mean no time or all day.
 pub data BlockedTime { days: List<Day>, start: Minute = 0, end: Minute = minutes_per_day }
   where start != end and start < minutes_per_day
 
@@ -31,6 +31,19 @@ pub data Rules {
   slivers: Slivers = :grow,
   // The grid's first column, which decides what days lie between a stroke's two ends.
   first_day: Day = :monday,
+  // When each grid day starts. For a number from outside, use `with_day_start`.
+  day_start: ClockMinute = 0,
+} where day_start % slot_minutes == 0
+
+// Returns these rules with another day start, or none if that isn't a time at which a slot begins.
+pub fn Rules.with_day_start(self, minutes: Int) -> Rules? {
+  claim (result is not none) == (0 <= minutes < 24 * 60 and minutes % @slot_minutes == 0)
+  claim if result is some(rules) { rules == Rules { ..self, day_start: minutes } }
+
+  day_start = try ClockMinute.of(minutes)
+  if day_start % @slot_minutes != 0 { return none }
+
+  Rules { ..self, day_start }
 }
 
 internal fn Rules.has_paint(self, name: Str) -> Bool {
@@ -67,7 +80,9 @@ pub fn Rules.nearest_cell(self, column: Int, row: Int) -> Cell {
 // A way in which a week breaks the rules.
 pub type Violation =
   | unknown_paint(name: Text)
+  // The calendar day and clock time at which the run begins.
   | too_short(paint: Paint, day: Day, start: Minute)
+  // This day is a grid day.
   | too_many_changes(day: Day, limit: Size)
 
 Violation is Shown {
@@ -86,12 +101,14 @@ pub fn Rules.is_blocked(self, cell: Cell) -> Bool {
   require cell.slot < minutes_per_day / @slot_minutes
   claim result == any time in @blocked {
     any minute in cell.slot * @slot_minutes..(cell.slot + 1) * @slot_minutes {
-      time.includes(cell.day, minute)
+      clock = weeks.calendar_time(cell.day, @day_start + minute)
+      time.includes(clock.day, clock.minute)
     }
   }
 
-  start = cell.slot * @slot_minutes
-  @blocked.any(time => time.overlaps(cell.day, start, start + @slot_minutes))
+  // Midnight is on a slot boundary too, so the whole slot is on one calendar day.
+  start = weeks.calendar_time(cell.day, @day_start + cell.slot * @slot_minutes)
+  @blocked.any(time => time.overlaps(start.day, start.minute, start.minute + @slot_minutes))
 }
 
 fn BlockedTime.overlaps(self, day: Day, start: Minute, end: Minute) -> Bool {
@@ -124,8 +141,8 @@ pub fn Rules.violation(self, week: Week) -> Violation? {
 
   for paint in @paints {
     sliver = runs.slivers(week, paint).first() else continue
-    cell = week.cell_at(sliver.start)
-    return :too_short(paint, cell.day, cell.slot * week.slot_minutes)
+    start = week.start_of(week.cell_at(sliver.start))
+    return :too_short(paint, start.day, start.minute)
   }
 
   limit = try @max_daily_changes
@@ -147,9 +164,9 @@ pub spec fn Rules.are_broken_as(self, week: Week, violation: Violation) -> Bool 
   match violation {
     :unknown_paint(name) => (any slot in week.slots { slot == name })
       and every paint in @paints { paint.name != name }
-    :too_short(paint, day, start) => @paints.has(paint) and any slot in 0..week.slots_per_day() {
-      slot * week.slot_minutes == start
-        and runs.starts_sliver(week, week.index_of(Cell { day, slot }), paint)
+    :too_short(paint, day, start) => @paints.has(paint) and any index in 0..week.slots.size {
+      time = week.start_of(week.cell_at(index))
+      time.day == day and time.minute == start and runs.starts_sliver(week, index, paint)
     }
     :too_many_changes(day, limit) => @max_daily_changes == limit and week.changes_on(day) > limit
   }

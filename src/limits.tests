@@ -51,3 +51,10 @@ test "a pointer outside the grid is on the nearest cell" {
   expect Rules { ..rules, first_day: :saturday }.nearest_cell(2, -1)
     == Cell { day: :monday, slot: 0 }
 }
+
+test "a day start is less than 24 hours, and on a slot boundary" {
+  half_hours = Rules { ..rules, slot_minutes: 30 }
+  valid = each(0, 360, 390, 1410)
+  expect half_hours.with_day_start(valid) == Rules { ..half_hours, day_start: valid }
+  expect half_hours.with_day_start(each(375, 1440, -30, Int.min_value(), Int.max_value())) is none
+}

@@ -24,7 +24,9 @@ pub type Painter {
   pub readonly source_day: Day? = none,
 }
   // This isn't a claim, so that an importer's `must not panic` can rely on it without our proofs.
-  where week.slot_minutes == rules.slot_minutes and week.has(cursor)
+  where week.slot_minutes == rules.slot_minutes
+    and week.day_start == rules.day_start
+    and week.has(cursor)
   claim @rules.allow(@week)
   claim @rules.paints.has(@brush)
   claim if @stroke is some(stroke) and stroke.action is :paint(paint) { @rules.paints.has(paint) }
@@ -37,18 +39,24 @@ pub fn Painter.new(take rules: Rules) -> Painter {
   claim result.rules == old rules and result.is_fresh()
   claim every slot in result.week.slots { slot is none }
 
-  starting_with(rules, Week.empty(rules.slot_minutes))
+  starting_with(rules, Week.empty(rules.slot_minutes, rules.day_start))
 }
 
-// Starts with a saved week, which has to keep the rules. It may have paint in blocked slots.
+// Starts with a saved week, which has to keep the rules. It may have paint in blocked slots. If it
+// was saved with another day start, each paint keeps its calendar day and clock time.
 pub fn Painter.open(take rules: Rules, saved: Summary) -> Painter fails SummaryError | Violation {
-  claim succeeds == (saved.expand(rules.slot_minutes) returns week and rules.allow(week))
+  claim succeeds
+    == (saved.expand(rules.slot_minutes) returns week
+      and rules.allow(week.starting_at(rules.day_start)))
   claim if succeeds { result.rules == old rules and result.is_fresh() }
-  claim if succeeds { result.week == saved.expand(rules.slot_minutes) }
+  claim if succeeds {
+    result.week == saved.expand(rules.slot_minutes).starting_at(rules.day_start)
+  }
+
   claim if fails SummaryError(error) { saved.is_wrong_as(error, rules.slot_minutes) }
   claim if fails Violation(violation) {
     if saved.expand(rules.slot_minutes) returns week {
-      rules.are_broken_as(week, violation)
+      rules.are_broken_as(week.starting_at(rules.day_start), violation)
     } else {
       violation is :unknown_paint(name) and saved.has_paint(name) and not rules.has_paint(name)
     }
@@ -60,7 +68,7 @@ pub fn Painter.open(take rules: Rules, saved: Summary) -> Painter fails SummaryE
     fail Violation.unknown_paint(name)
   }
 
-  week = saved.expand(rules.slot_minutes).starting_at(0)
+  week = saved.expand(rules.slot_minutes).starting_at(rules.day_start)
   if rules.violation(week) is some(violation) { fail violation }
   starting_with(rules, week)
 }
@@ -78,7 +86,7 @@ fn first_unknown_paint(rules: Rules, saved: Summary) -> Text? {
 }
 
 fn starting_with(take rules: Rules, take week: Week) -> Painter {
-  require week.slot_minutes == rules.slot_minutes
+  require week.slot_minutes == rules.slot_minutes and week.day_start == rules.day_start
   proved require rules.allow(week)
 
   Painter { brush: rules.paints[0], cursor: Cell { day: rules.first_day, slot: 0 }, rules, week }

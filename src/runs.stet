@@ -1,4 +1,5 @@
-// Runs of paint. The week repeats, so a run goes on across midnight and from Sunday into Monday.
+// Runs of paint. The week repeats, so a run goes on across the day start and from Sunday into
+// Monday.
 
 import ./weeks { Week, minutes_per_day }
 
