@@ -1,6 +1,7 @@
 // Compares the package with a plain model, through its public interface. The model's week is a
 // letter for each slot from Monday's first, with a dot for an empty slot.
 
+import json
 import random
 
 type DayNumber = Int where 0 <= it < 7
@@ -29,6 +30,8 @@ data Setup {
   slivers: Slivers,
   first_day: DayNumber,
   blocked: Blockages,
+  // The slots from midnight to the day start, taken around the day.
+  start_slots: SlotCount,
 }
 
 // One call of the painter. Any of them can come while a stroke is under way.
@@ -49,6 +52,8 @@ type Step =
   | click(Letter, Index)
   | typed_stroke(List<Key>)
   | call(Call)
+  // Saves the week, and tries to open it with another day start.
+  | move_day_start(SlotCount)
 
 fn Step.calls(self) -> List<Call> {
   match self {
@@ -65,12 +70,21 @@ fn Step.calls(self) -> List<Call> {
       (toggle + keys + toggle).map(key => Call.press_key(key))
     }
     :call(call) => [call]
+    :move_day_start(_) => []
   }
 }
 
 fn Setup.size(self) -> Int { 7 * @slots_per_day }
 
 fn Setup.slot_minutes(self) -> Int { 1440 / @slots_per_day }
+
+// A slot's index is this much less than it would be if the days started at midnight.
+fn Setup.shift(self) -> Int { @start_slots % @slots_per_day }
+
+fn Setup.calendar_start(self, index: Int) -> CalendarTime {
+  at_midnight = @cell(index + @shift())
+  CalendarTime { day: at_midnight.day, minute: at_midnight.slot * @slot_minutes() }
+}
 
 fn Setup.minutes(self, length: Length) -> Int {
   extra = match length.offset {
@@ -111,6 +125,7 @@ fn Setup.rules(self) -> Rules {
     max_daily_changes: @limit,
     slivers: @slivers,
     first_day: Day.all[@first_day],
+    day_start: @shift() * @slot_minutes(),
   }
 }
 
@@ -127,7 +142,7 @@ fn Setup.blocked_slots(self) -> List<Bool> {
     (start, end) = @start_and_end(blockage)
     for day in blockage.days {
       for slot in start / @slot_minutes()..=(end - 1) / @slot_minutes() {
-        blocked[@around(day * @slots_per_day + slot)] = true
+        blocked[@around(day * @slots_per_day + slot - @shift())] = true
       }
     }
   }
@@ -163,8 +178,8 @@ fn Setup.sliver_starts(self, week: [u8]) -> List<Int> {
 fn Setup.violations(self, week: [u8]) -> List<Violation> {
   var found = List<Violation>(), changes = [0; 7]
   for start in @sliver_starts(week) {
-    cell = @cell(start)
-    found.push(:too_short(@paints()[week[start] - 'a'], cell.day, cell.slot * @slot_minutes()))
+    time = @calendar_start(start)
+    found.push(:too_short(@paints()[week[start] - 'a'], time.day, time.minute))
   }
 
   for index, letter in week {
@@ -396,6 +411,31 @@ fn check_call(edit painter: Painter, edit model: Model, call: Call) {
   expect adjusted == setup.adjusted(outcome)
 }
 
+fn check_move(edit painter: Painter, edit model: Model, start_slots: SlotCount) {
+  setup = Setup { ..model.setup, start_slots }
+  week = List.filled_by(
+    setup.size(),
+    index => model.week[setup.around(index + setup.shift() - model.setup.shift())],
+  )
+  refusals = setup.violations(week)
+  saved = json.decode<Summary>(json.encode(painter.summary()))
+  expect saved.expand(setup.slot_minutes()) == painter.week
+
+  painter = Painter.open(setup.rules(), saved) catch Violation(violation) {
+    expect refusals.has(violation)
+    return
+  }
+
+  expect refusals.is_empty()
+  model = Model.new(setup, week)
+  for index in 0..setup.size() {
+    start = setup.calendar_start(index)
+    last = CalendarTime { ..start, minute: start.minute + setup.slot_minutes() - 1 }
+    expect painter.week.start_of(setup.cell(index)) == start
+    expect [start, last].all(time => painter.week.cell_holding(time) == setup.cell(index))
+  }
+}
+
 fn check_state(painter: Painter, model: Model) {
   setup = model.setup
   expect painter.rules == setup.rules()
@@ -423,9 +463,16 @@ fn check_state(painter: Painter, model: Model) {
 fn check_steps(setup: Setup, steps: [Step]) {
   var painter = Painter.new(setup.rules()), model = Model.new(setup, List.filled(setup.size(), '.'))
   check_state(painter, model)
-  for call in steps.flat_map(step => step.calls()) {
-    check_call(edit painter, edit model, call)
-    check_state(painter, model)
+  for step in steps {
+    for call in step.calls() {
+      check_call(edit painter, edit model, call)
+      check_state(painter, model)
+    }
+
+    if step is :move_day_start(start_slots) {
+      check_move(edit painter, edit model, start_slots)
+      check_state(painter, model)
+    }
   }
 }
 
@@ -466,7 +513,13 @@ fn random_step(edit rng: random.Rng, setup: Setup) -> Step {
 
 fn random_key(edit rng: random.Rng) -> Key { Key.all[rng.below(Key.all.size)] }
 
-fn check_long_session(seed: Int, slots_per_day: SlotsPerDay, slivers: Slivers, limit: Limit?) {
+fn check_long_session(
+  seed: Int,
+  slots_per_day: SlotsPerDay,
+  slivers: Slivers,
+  limit: Limit?,
+  moves_day_start: Bool = false,
+) {
   var rng = random.new(seed)
   setup = Setup {
     slots_per_day,
@@ -478,9 +531,16 @@ fn check_long_session(seed: Int, slots_per_day: SlotsPerDay, slivers: Slivers, l
     slivers,
     first_day: rng.below(7),
     blocked: [],
+    start_slots: if moves_day_start { rng.below(slots_per_day) } else { 0 },
   }
 
-  check_steps(setup, List.filled_by(120, _ => random_step(edit rng, setup)))
+  check_steps(setup, List.filled_by(120, _ => {
+    if moves_day_start and rng.below(8) == 0 {
+      :move_day_start(rng.below(slots_per_day))
+    } else {
+      random_step(edit rng, setup)
+    }
+  }))
 }
 
 // Generated steps favor small numbers, so these sessions spread evenly over a crowded week.
@@ -495,5 +555,17 @@ test "a painter agrees with the model on slots from half an hour to a day" {
     slots_per_day,
     each(Slivers.all),
     each(none, some(4)),
+  )
+}
+
+test "a painter agrees with the model as its week is saved and opened at other day starts" {
+  set_time_limit(120s)
+  slots_per_day = each(2, 4, 5, 9, 48)
+  check_long_session(
+    1000 * slots_per_day + each(0..3),
+    slots_per_day,
+    each(Slivers.all),
+    each(none, some(3)),
+    moves_day_start: true,
   )
 }
