@@ -1,9 +1,10 @@
 // Paints a heating program in the terminal, with the mouse or the keyboard. It prints the summary
-// when you quit.
+// when you quit. It takes an optional day start, as in `demo 06:00`.
 
 import screen_io
 import terminal
-import weekpaint { BlockedTime, Cell, Day, Key, Paint, Painter, Preview, Rules }
+import time
+import weekpaint { BlockedTime, Cell, ClockMinute, Day, Key, Paint, Painter, Preview, Rules }
 import extra/term_ui as ui
 import extra/tui
 
@@ -47,8 +48,8 @@ fn App.handle(edit self, event: tui.Event) -> Bool {
     :key(key, :plain) => @painter.press_key(meaning_of(key) else return false)
     :mouse(mouse) => {
       (column, row) = (mouse.row - grid_top, mouse.column - grid_left)
-      cell = rules.nearest_cell(column, row)
-      is_on_grid = rules.column_of(cell.day) == column and cell.slot == row
+      cell = @painter.rules.nearest_cell(column, row)
+      is_on_grid = @painter.rules.column_of(cell.day) == column and cell.slot == row
       match mouse.act {
         :press(:left) if is_on_grid => {
           @is_dragging = true
@@ -82,19 +83,27 @@ fn App.handle(edit self, event: tui.Event) -> Bool {
   true
 }
 
-fn draw_grid(edit frame: tui.Frame, painter: Painter, preview: Preview) {
-  for hour in 0..=24 by 3 {
-    frame.put(grid_left + hour * 60 / rules.slot_minutes, 0, "{hour}", tui.Style { dim: true })
+// Labels every third hour, from the day's first whole one. Midnight is 24 only where it ends the
+// day.
+fn draw_hours(edit frame: tui.Frame, day_start: ClockMinute) {
+  for hour in day_start.ceil_div(60)..=day_start / 60 + 24 by 3 {
+    slot = (hour * 60 - day_start) / rules.slot_minutes
+    label = if day_start == 0 { hour } else { hour % 24 }
+    frame.put(grid_left + slot, 0, "{label}", tui.Style { dim: true })
   }
+}
+
+fn draw_grid(edit frame: tui.Frame, painter: Painter, preview: Preview) {
+  draw_hours(edit frame, painter.rules.day_start)
 
   block = painter.block()
-  for line, day in rules.columns() {
+  for line, day in painter.rules.columns() {
     frame.put(0, grid_top + line, day.short_name, tui.Style {})
     for slot, paint in preview.week.day(day) {
       cell = Cell { day, slot }
       mark = if paint is some(name) {
         name.first_bytes(1)
-      } else if rules.is_blocked(cell) {
+      } else if painter.rules.is_blocked(cell) {
         "x"
       } else {
         "·"
@@ -128,8 +137,29 @@ fn view(edit app: App) {
   for line in app.painter.summary().lines() { ui.text(line) }
 }
 
-fn main() {
-  var app = App { painter: Painter.new(rules) }
+// Returns none unless the text is HH:MM, and a slot begins then.
+fn rules_starting_at(text: Str) -> Rules? {
+  if text.size != "HH:MM".size { return none }
+
+  start = try time.TimeOfDay.parse(text)
+  rules.with_day_start(start.hour * 60 + start.minute)
+}
+
+fn main() -> u8 {
+  given = match Env.args() {
+    [] => some(rules)
+    [day_start] => rules_starting_at(day_start)
+    else => none
+  }
+
+  chosen = given else {
+    Log.line(
+      "usage: demo [HH:MM]. The day start has to be before 24:00, and on a boundary of the {rules.slot_minutes}-minute slots, such as 06:00."
+    )
+    return 2
+  }
+
+  var app = App { painter: Painter.new(chosen) }
   _ = terminal.full_screen(2s, screen => with screen_io.ScreenIo = screen.io() {
     ui.run(edit app, (edit draft, edit provider) => with ui.View = edit provider {
       view(edit draft)
@@ -137,4 +167,5 @@ fn main() {
   })
 
   for line in app.painter.summary().lines() { Console.print(line) }
+  0
 }

@@ -1,3 +1,5 @@
+import server/scenarios { becomes_true, run_command, start_command }
+
 fn screen(edit session: ui.Session, edit app: App) -> Text {
   session.render((edit provider) => with ui.View = edit provider { view(edit app) }).text()
 }
@@ -149,4 +151,43 @@ fn Gesture.events(self, has_strays: Bool) -> List<tui.Event> {
 test "other buttons, and drags that start outside the grid, change nothing" (gestures: Gestures) {
   expect after(gestures.flat_map(gesture => gesture.events(has_strays: true))).painter
     == after(gestures.flat_map(gesture => gesture.events(has_strays: false))).painter
+}
+
+fn lines_from(day_start: Str) -> List<Text> {
+  var app = App { painter: Painter.new(rules_starting_at(day_start) else panic("a bad day start")) }
+  var session = ui.Session.new((80, 24))
+  screen(edit session, edit app).lines().map(line => copy line.trim_end())
+}
+
+fn hours_from(day_start: Str) -> Text { lines_from(day_start)[0] }
+
+test hours_from {
+  "00:00" => "    0     3     6     9     12    15    18    21    24"
+  "06:00" => "    6     9     12    15    18    21    0     3     6"
+  "06:30" => "     7     10    13    16    19    22    1     4"
+  "23:30" => "     0     3     6     9     12    15    18    21"
+}
+
+test "the blocked times are drawn under their hours" {
+  expect lines_from("06:00")[1] == "Mon {"·".repeat(40)}xxxx····"
+}
+
+test "the day starts when the command line says, or at midnight" with scenarios {
+  (arguments, line) = each(("", "Mon: 00:00-01:00 warm"), ("23:30", "Mon: 23:30-00:30 warm"))
+  scenarios.run(main, autostart: false, () => {
+    demo = start_command(arguments, has_terminal: true)
+    expect becomes_true(1s, () => demo.terminal_output().contains("Mon"))
+    demo.type_text("  q")
+    expect demo.wait_for_exit(1s) == 0
+    expect demo.terminal_output().contains(line)
+  })
+}
+
+test "a bad day start is refused with a message" with scenarios {
+  arguments = each("06:15", "24:00", "05:60", "06:00:30", "-1:00", "six", "06:00 07:00")
+  scenarios.run(main, autostart: false, () => {
+    refused = run_command(arguments)
+    expect refused.exit_code == 2 and refused.stdout.is_empty()
+    expect refused.stderr.contains("The day start has to be before 24:00")
+  })
 }
