@@ -55,7 +55,7 @@ pub spec fn is_between(n: Int, a: Int, b: Int) -> Bool { a <= n <= b or b <= n <
 pub fn stroke(rules: Rules, week: Week, block: Block, action: Action) -> Preview {
   require week.slot_minutes == rules.slot_minutes
   proved require if action is :paint(paint) { rules.paints.has(paint) }
-  claim result.week.slot_minutes == week.slot_minutes
+  claim result.week.slot_minutes == week.slot_minutes and result.week.day_start == week.day_start
   claim rules.keep_blocked(week, result.week)
   claim rules.is_verdict_on(result.week, result.violation)
   claim is_faithful(rules, filled(rules, week, block, action), result)
@@ -73,7 +73,7 @@ pub fn stroke(rules: Rules, week: Week, block: Block, action: Action) -> Preview
 
 pub fn copy_day(rules: Rules, week: Week, source: Day, targets: [Day]) -> Preview {
   require week.slot_minutes == rules.slot_minutes
-  claim result.week.slot_minutes == week.slot_minutes
+  claim result.week.slot_minutes == week.slot_minutes and result.week.day_start == week.day_start
   claim rules.keep_blocked(week, result.week)
   claim rules.is_verdict_on(result.week, result.violation)
   claim is_faithful(rules, copied(rules, week, source, targets), result)
@@ -163,7 +163,7 @@ pub spec fn settles_copy(rules: Rules, drawn: Week, source: Day, settled: Week) 
 // Returns the week with the action applied to each cell of the block that isn't blocked.
 pub fn filled(rules: Rules, week: Week, block: Block, action: Action) -> Week {
   require week.slot_minutes == rules.slot_minutes
-  claim result.slot_minutes == week.slot_minutes
+  claim result.slot_minutes == week.slot_minutes and result.day_start == week.day_start
   claim every index, slot in result.slots {
     cell = week.cell_at(index)
     slot
@@ -186,7 +186,7 @@ pub fn filled(rules: Rules, week: Week, block: Block, action: Action) -> Week {
 // Returns the week with the source's slots on each target day, apart from the blocked ones.
 pub fn copied(rules: Rules, week: Week, source: Day, targets: [Day]) -> Week {
   require week.slot_minutes == rules.slot_minutes
-  claim result.slot_minutes == week.slot_minutes
+  claim result.slot_minutes == week.slot_minutes and result.day_start == week.day_start
   claim every index, slot in result.slots {
     cell = week.cell_at(index)
     slot

@@ -31,6 +31,26 @@ pub fn make_calls(edit painter: Painter, calls: [Call], watched: Cell) {
   }
 }
 
+// So is a blocked clock time, since its cell is blocked whenever the day starts. No other cell is.
+pub proof fn blocks_by_the_clock(painter: Painter, cell: Cell) {
+  require painter.week.has(cell)
+  claim painter.rules.is_blocked(cell) == any time: CalendarTime {
+    painter.week.cell_holding(time) == cell
+      and any blocked in painter.rules.blocked { blocked.includes(time.day, time.minute) }
+  }
+
+  (week, start) = (painter.week, painter.week.start_of(cell))
+  prove start.minute + week.slot_minutes <= weeks.minutes_per_day
+  prove every time: CalendarTime {
+    (week.cell_holding(time) == cell)
+      == (time.day == start.day and start.minute <= time.minute < start.minute + week.slot_minutes)
+  }
+
+  prove every minute in start.minute..start.minute + week.slot_minutes {
+    week.cell_holding(CalendarTime { day: start.day, minute }) == cell
+  }
+}
+
 fn make_call(edit painter: Painter, call: Call) {
   require call.fits(painter.rules)
   claim painter.rules == old painter.rules
@@ -117,4 +137,29 @@ pub proof fn preview_is_as_drawn(painter: Painter, cell: Cell) {
         }
 
   prove painter.week.cell_at(painter.week.index_of(cell)) == cell
+}
+
+// If a saved week opens, each minute of the calendar week has just the paint that was saved for it.
+pub proof fn opens_by_the_clock(rules: Rules, saved: Summary, time: CalendarTime, name: Str) {
+  claim if Painter.open(rules, saved) returns opened {
+    (opened.week.paint_at(time) == name) == saved.paints(time, name)
+  }
+
+  summaries.expands_by_the_clock(saved, rules.slot_minutes, time, name)
+}
+
+// Saving a week and opening it never moves its hours, whatever the two day starts and slot sizes.
+pub proof fn reopening_moves_nothing(painter: Painter, rules: Rules, time: CalendarTime) {
+  claim if Painter.open(rules, painter.summary()) returns opened {
+    opened.week.paint_at(time) == painter.week.paint_at(time)
+  }
+
+  saved = painter.summary()
+  if Painter.open(rules, saved) returns opened {
+    paint = opened.week.paint_at(time) else painter.week.paint_at(time)
+    if paint is some(name) {
+      summaries.expands_by_the_clock(saved, painter.rules.slot_minutes, time, name)
+      opens_by_the_clock(rules, saved, time, name)
+    }
+  }
 }

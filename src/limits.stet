@@ -100,10 +100,8 @@ Violation is Shown {
 pub fn Rules.is_blocked(self, cell: Cell) -> Bool {
   require cell.slot < minutes_per_day / @slot_minutes
   claim result == any time in @blocked {
-    any minute in cell.slot * @slot_minutes..(cell.slot + 1) * @slot_minutes {
-      clock = weeks.calendar_time(cell.day, @day_start + minute)
-      time.includes(clock.day, clock.minute)
-    }
+    begins = weeks.calendar_time(cell.day, @day_start + cell.slot * @slot_minutes)
+    any minute in begins.minute..begins.minute + @slot_minutes { time.includes(begins.day, minute) }
   }
 
   // Midnight is on a slot boundary too, so the whole slot is on one calendar day.

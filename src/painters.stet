@@ -7,7 +7,7 @@ import ./limits { Rules, Violation }
 import ./runs { Paint }
 import ./slivers
 import ./summaries { Summary, SummaryError }
-import ./weeks { Cell, Day, Week }
+import ./weeks { CalendarTime, Cell, Day, Week }
 
 // A stroke covers the block from its first cell to the cursor. It writes nothing until it's
 // released, so there's nothing to put back when it shrinks.
@@ -178,7 +178,7 @@ pub fn Painter.block(self) -> Block? {
 
 // Returns what `release` would do now. With no stroke, that's the week as it is.
 pub fn Painter.preview(self) -> Preview {
-  claim result.week.slot_minutes == @week.slot_minutes
+  claim result.week.slot_minutes == @week.slot_minutes and result.week.day_start == @week.day_start
   claim @rules.keep_blocked(@week, result.week)
   claim @rules.is_verdict_on(result.week, result.violation)
   claim if @stroke is some(stroke) and @block() is some(block) {
@@ -216,7 +216,7 @@ pub fn Painter.copy_day(edit self, source: Day, targets: [Day]) -> List<Cell> fa
 
 // Returns what `copy_day` would do now.
 pub fn Painter.preview_copy(self, source: Day, targets: [Day]) -> Preview {
-  claim result.week.slot_minutes == @week.slot_minutes
+  claim result.week.slot_minutes == @week.slot_minutes and result.week.day_start == @week.day_start
   claim @rules.keep_blocked(@week, result.week)
   claim @rules.is_verdict_on(result.week, result.violation)
   claim edits.is_faithful(@rules, edits.copied(@rules, @week, source, targets), result)

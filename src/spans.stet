@@ -32,7 +32,7 @@ pub fn from_slots(
   slot_minutes: SlotMinutes,
   day_start: ClockMinute = 0,
 ) -> List<Span> {
-  require slots.size * slot_minutes <= minutes_per_day
+  require slots.size * slot_minutes <= minutes_per_day, day_start % slot_minutes == 0
   claim describes(result, slots, slot_minutes, day_start)
   claim every span in result { span.is_in_day(day_start) }
   claim is_compact(result)
@@ -175,6 +175,22 @@ pub spec fn Misfit.is_true_of(self, spans: [Span], slot_minutes: SlotMinutes) ->
       other.paint != span.paint and other.start < span.end and span.start < other.end
     }
   }
+}
+
+// A span of whole slots has a minute exactly when it covers that minute's slot.
+pub proof fn covers_by_the_minute(
+  span: Span,
+  minute: Int,
+  slot_minutes: SlotMinutes,
+  day_start: ClockMinute,
+) {
+  require is_whole_slots(span, slot_minutes) and day_start % slot_minutes == 0
+  require span.is_in_day(day_start) and minute >= day_start
+  claim covers(span, (minute - day_start) / slot_minutes, slot_minutes, day_start)
+    == (span.start <= minute < span.end)
+
+  prove (span.start - day_start) / slot_minutes * slot_minutes == span.start - day_start
+  prove (span.end - day_start) / slot_minutes * slot_minutes == span.end - day_start
 }
 
 pub proof fn reads_back(slots: [Text?], slot_minutes: SlotMinutes, day_start: ClockMinute) {

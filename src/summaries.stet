@@ -2,7 +2,7 @@
 
 import json { Json }
 import ./spans { Span }
-import ./weeks { Cell, ClockMinute, Day, SlotMinutes, Week, minutes_per_day }
+import ./weeks { CalendarTime, Cell, ClockMinute, Day, SlotMinutes, Week, minutes_per_day }
 
 // Grid days that have the same hours. If they have no paint, there are no spans.
 pub data Group { days: List<Day>, spans: List<Span> }
@@ -124,8 +124,18 @@ pub fn Summary.spans_on(self, day: Day) -> [Span] {
     result.is_empty()
   }
 
+  claim every span in result { span.is_in_day(@day_start) }
+
   group = @groups.first_where(group => group.days.has(day)) else return []
   group.spans
+}
+
+// Some span gives this paint to the time, on its own calendar day or from the day before.
+pub spec fn Summary.paints(self, time: CalendarTime, name: Str) -> Bool {
+  (any span in @spans_on(time.day) { span.paint == name and span.start <= time.minute < span.end })
+    or any span in @spans_on(time.day.plus(6)) {
+      span.paint == name and span.start <= time.minute + 24 * 60 < span.end
+    }
 }
 
 pub spec fn Summary.has_paint(self, name: Str) -> Bool {
@@ -206,6 +216,39 @@ pub proof fn expands_back(week: Week) {
         week.slot_minutes,
         week.day_start,
       )
+    }
+  }
+}
+
+// Each minute of an expanded week has just the paint that the summary's times give it.
+pub proof fn expands_by_the_clock(
+  summary: Summary,
+  slot_minutes: SlotMinutes,
+  time: CalendarTime,
+  name: Str,
+) {
+  claim if summary.expand(slot_minutes) returns week {
+    (week.paint_at(time) == name) == summary.paints(time, name)
+  }
+
+  if summary.expand(slot_minutes) returns week {
+    cell = week.cell_holding(time)
+    minute = if time.minute >= summary.day_start {
+      time.minute
+    } else {
+      time.minute + minutes_per_day
+    }
+
+    prove cell.slot == (minute - summary.day_start) / slot_minutes
+    prove every span in summary.spans_on(cell.day) {
+      spans.covers(span, cell.slot, slot_minutes, summary.day_start)
+        == (span.start <= minute < span.end)
+    } by {
+      spans.covers_by_the_minute(span, minute, slot_minutes, summary.day_start)
+    }
+
+    prove summary.paints(time, name) == any span in summary.spans_on(cell.day) {
+      span.paint == name and span.start <= minute < span.end
     }
   }
 }

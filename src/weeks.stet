@@ -113,13 +113,46 @@ internal fn Week.starting_at(self, day_start: ClockMinute) -> Week {
   claim result.slot_minutes == @slot_minutes and result.day_start == day_start
   claim every time: CalendarTime { result.paint_at(time) == @paint_at(time) }
   claim if day_start == @day_start { result == self }
+  claim every slot in @slots { result.slots.has(slot) }
 
   first = @index_of(@cell_holding(CalendarTime { day: :monday, minute: day_start }))
-  Week {
+  moved = Week {
     slot_minutes: @slot_minutes,
     day_start,
     slots: List.filled_by(@slots.size, index => @slots[@later(first, index)]),
   }
+
+  prove every time: CalendarTime { moved.paint_at(time) == @paint_at(time) } by {
+    shifts_every_time_alike(self, moved, first, time)
+  }
+
+  prove every index, slot in @slots { moved.slots[@steps_from(first, index)] == slot }
+  moved
+}
+
+// Two grids that differ in their day start put every time the same number of slots apart.
+proof fn shifts_every_time_alike(week: Week, moved: Week, first: Size, time: CalendarTime) {
+  require moved.slot_minutes == week.slot_minutes
+  require first
+    == week.index_of(week.cell_holding(CalendarTime { day: :monday, minute: moved.day_start }))
+  claim week.index_of(week.cell_holding(time))
+    == week.later(first, moved.index_of(moved.cell_holding(time)))
+
+  (length, minutes_per_week) = (week.slot_minutes, 7 * minutes_per_day)
+  (before, after) =
+    (week.index_of(week.cell_holding(time)), moved.index_of(moved.cell_holding(time)))
+  prove week.slots.size * length == minutes_per_week
+  prove first * length == (moved.day_start - week.day_start).floor_mod(minutes_per_week)
+  prove 0
+    <= (time.minute_of_week() - week.day_start).floor_mod(minutes_per_week) - before * length
+    < length
+  prove 0
+    <= (time.minute_of_week() - moved.day_start).floor_mod(minutes_per_week) - after * length
+    < length
+  prove 0
+    <= (time.minute_of_week() - week.day_start).floor_mod(minutes_per_week)
+      - week.later(first, after) * length
+    < length
 }
 
 // Returns a grid day's slots, from the day start on.
