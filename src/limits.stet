@@ -2,7 +2,7 @@
 
 import ./runs { Paint }
 import ./spans { Minute }
-import ./weeks { Cell, ClockMinute, Day, SlotMinutes, Week, minutes_per_day }
+import ./weeks { Cell, ClockMinute, Day, DayMinute, SlotMinutes, Week, minutes_per_day }
 
 // A clock time on each of these calendar days that can't be changed. If `end` is before `start`, it
 // ends on the next day. The two can't be equal, since that could mean no time or all day.
@@ -109,7 +109,7 @@ pub fn Rules.is_blocked(self, cell: Cell) -> Bool {
   @blocked.any(time => time.overlaps(start.day, start.minute, start.minute + @slot_minutes))
 }
 
-fn BlockedTime.overlaps(self, day: Day, start: Minute, end: Minute) -> Bool {
+fn BlockedTime.overlaps(self, day: Day, start: ClockMinute, end: DayMinute) -> Bool {
   require start < end
   claim result == any minute in start..end { @includes(day, minute) }
 
@@ -129,7 +129,8 @@ pub spec fn BlockedTime.includes(self, day: Day, minute: Int) -> Bool {
     or (@days.has(day.plus(6)) and minute + minutes_per_day < end)
 }
 
-// Returns the first way in which the week breaks these rules, if it does.
+// Returns the first way in which the week breaks these rules, if it does. It goes by the week's own
+// slots and day start.
 pub fn Rules.violation(self, week: Week) -> Violation? {
   claim @is_verdict_on(week, result)
 

@@ -97,6 +97,8 @@ pub fn erase(rules: Rules, edit week: Week) {
   }
 
   for at, sliver in found {
+    // Without this, `stet add` warns of an unproved guard in the call below.
+    invariant every run in found { run.fits(week) }
     invariant rules.keep_blocked(old week, week)
     invariant every index, slot in week.slots {
       slot

@@ -102,7 +102,11 @@ pub fn to_slots(spans: [Span], slot_minutes: SlotMinutes, day_start: ClockMinute
       if slots[slot] is some(paint) and paint != span.paint { fail :overlaps_other_paint(span) }
     }
 
+    spec before = slots
     for slot in first..end { slots[slot] = span.paint }
+
+    // An importer may have to find this proof again, and this step makes that quick.
+    prove every slot in 0..slots.size { before[slot] is none or slots[slot] == before[slot] }
   }
 
   slots

@@ -16,9 +16,29 @@ cat > src/main.stet <<'END'
 must not panic
 must terminate
 
-import local/weekpaint { Cell, Day, Key, Paint, Painter, Rules }
+import local/weekpaint { CalendarTime, Cell, Day, Key, Paint, Painter, Rules, SummaryError, Violation }
 
 const rules = Rules { slot_minutes: 30, paints: [Paint { name: "warm", min_minutes: 60 }] }
+
+// These name every failure and case that there was before day starts, so a new one would break them.
+fn reopen(painter: Painter) -> Painter fails SummaryError | Violation {
+  Painter.open(rules, painter.summary())
+}
+
+fn day_of(error: SummaryError) -> Day {
+  match error {
+    :repeated_day(day) => day
+    :misfit(day, :between_slots(_)) | :misfit(day, :overlaps_other_paint(_)) => day
+  }
+}
+
+fn start_days_at(minutes: Int, saved: Painter) {
+  moved = rules.with_day_start(minutes) else return
+  week = Painter.open(moved, saved.summary()).week
+  cell = week.cell_holding(CalendarTime { day: :monday, minute: 60 })
+  _ = week.get(cell)
+  _ = week.start_of(cell)
+}
 
 fn main() {
   var painter = Painter.new(rules)
@@ -39,6 +59,8 @@ fn main() {
 
   painter.cancel()
   _ = Painter.open(rules, painter.summary()).summary().lines()
+  _ = reopen(painter) catch SummaryError(error) { Console.print(day_of(error).short_name) }
+  start_days_at(Clock.now().seconds(), painter)
 }
 END
 

@@ -50,7 +50,21 @@ fn grow_a_click_to_the_whole_week() {
   check(painter.summary().lines() == ["Mon-Sun: 00:00-24:00 on"], "the full week")
 }
 
+fn open_the_busiest_week_at_another_day_start() {
+  paints = List.filled_by(10, number => Paint { name: "paint number {number}" })
+  rules = Rules { slot_minutes: 1, paints, max_daily_changes: 1440 }
+  saved = busiest_week(paints)
+
+  start = Clock.monotonic()
+  moved = Painter.open(Rules { ..rules, day_start: 1439 }, saved).summary()
+  Console.print("opening and saving take {Clock.monotonic() - start}")
+  check(moved.lines().size == 7, "the lines at the latest day start")
+  back = Painter.open(rules, json.decode<Summary>(json.encode(moved)))
+  check(back.summary() == saved, "the week back at midnight")
+}
+
 fn main() {
   drag_over_the_busiest_week()
   grow_a_click_to_the_whole_week()
+  open_the_busiest_week_at_another_day_start()
 }
