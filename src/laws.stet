@@ -45,10 +45,6 @@ pub proof fn blocks_by_the_clock(painter: Painter, cell: Cell) {
     (week.cell_holding(time) == cell)
       == (time.day == start.day and start.minute <= time.minute < start.minute + week.slot_minutes)
   }
-
-  prove every minute in start.minute..start.minute + week.slot_minutes {
-    week.cell_holding(CalendarTime { day: start.day, minute }) == cell
-  }
 }
 
 fn make_call(edit painter: Painter, call: Call) {

@@ -143,6 +143,8 @@ proof fn shifts_every_time_alike(week: Week, moved: Week, first: Size, time: Cal
     (week.index_of(week.cell_holding(time)), moved.index_of(moved.cell_holding(time)))
   prove week.slots.size * length == minutes_per_week
   prove first * length == (moved.day_start - week.day_start).floor_mod(minutes_per_week)
+
+  // The time is inside its slot on each grid, so it's also inside the shifted one.
   prove 0
     <= (time.minute_of_week() - week.day_start).floor_mod(minutes_per_week) - before * length
     < length
