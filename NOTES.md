@@ -1,7 +1,8 @@
 # Notes
 
 ## Open questions
-None.
+- **Should a saved day start that's inside a slot get its own error case?** A new case would stop any importer that matches on every `SummaryError` from compiling. So it's a `:misfit` of Monday's whole grid day, with no paint. Its text names the day start, and `misfit_day_start()` picks it out.
+- **How far does "importers need no change" go for one that says `must not panic`?** Such a program has more to prove in three places: if it changes `slot_minutes` on rules whose day start it doesn't know, builds a `Summary` from spans that it doesn't know, or uses an unknown span's time as a `Minute`. Each can now really be out of range. Counting spans from the day start would avoid the last two, but an older reader would then silently move the hours of a newer saved week.
 
 ## What must always hold
 1. A blocked slot never changes, and nor does a blocked clock time, whenever the day starts.
@@ -18,11 +19,8 @@ None.
 12. Changing when the day starts never moves my hours. If a saved week opens, every minute of the calendar week has the paint that I saved.
 
 ## Other rules
-- The day start is in minutes from midnight, and is 0 by default. It's less than 24 hours, falls on a slot boundary, and is never rounded.
-- A grid day lasts 24 hours from the day start, and is named for the calendar day on which it starts. Cells, strokes, keys, copies, summary groups and the limit on changes use grid days. Blocked times and the refusal for a short run use calendar days and clock times.
-- A summary splits a run at the day start. Its lines give clock times in the grid's order, with 24:00 for an end at midnight, and " (next day)" after a span that begins on the next calendar day. An error gives a span as its line would.
-- A saved summary carries its day start, and one that has none starts at midnight. It can be opened under another, and the limits are then checked by the new grid days. It's refused if its own is invalid, or is inside a slot of the new rules.
-- A daily change is a change of paint, and not an edit. One exactly at the day start belongs to the day that starts then.
+- A summary's lines give spans in the grid's order, with 24:00 for an end at midnight. An error gives a span as its line would.
+- A daily change is a change of paint, and not an edit.
 - Only paint has a minimum length, and an empty gap has none.
 - An erasing stroke erases every kind of paint.
 - A sliver grows one slot at a time. It takes an empty slot before one with another paint, and the later side if they're alike. It may grow across the day start and the week's end. It doesn't try its other side to keep the limit on changes, so that stroke is refused.
@@ -35,6 +33,6 @@ None.
 - `:paste_day` copies the marked day as it is then, and not as it was when it was marked.
 - A copy during a stroke is kept at once. It leaves out what the stroke has drawn, and the stroke goes on.
 - A summary lists days from Monday, whatever `first_day` is. Empty days are a group with no spans, which its lines leave out. A group with no days is ignored.
-- A summary that's expanded may leave days out, and overlap spans of one paint. It's refused if a day is in two groups, two paints overlap, or a span starts or ends inside a slot. `open` reports an unknown paint before any of those.
-- The demo takes an optional day start as HH:MM, and labels its hours by the clock. It refuses a bad one with a message.
+- A summary that's expanded may leave days out, and overlap spans of one paint. It's refused if a day is in two groups, two paints overlap, or a span starts or ends inside a slot. `open` reports an unknown paint first, and then a day start that's inside a slot, before any of those.
+- The demo takes an optional day start as HH:MM, and labels its hours by the clock. It refuses a bad one, or any further argument, with a message and exit code 2.
 - In the demo, only the left button paints, and only if it's pressed on the grid.

@@ -30,19 +30,20 @@ fn main() {
 ```
 That prints `Mon-Fri, Sun: 06:30-08:30 warm`.
 
-demo/main.stet is a whole editor for the terminal, with a mouse and keys. Build it with `stet build demo/main.stet -o tmp/demo`, and run tmp/demo.
+demo/main.stet is a whole editor for the terminal, with a mouse and keys. Build it with `stet build demo/main.stet -o tmp/demo`, and run tmp/demo, or `tmp/demo 06:00` for days that start then.
 
 ## Rules
 | Field | What it says |
 |-|-|
 | `slot_minutes` | The length of a slot, which has to divide 24 hours. |
-| `paints` | Each kind's `name`, and the `min_minutes` that a run of it has to last. A run across midnight or the week's end is one run. |
-| `blocked` | Times that can't be changed, in minutes from midnight. One that ends before it starts goes on into the next day. Its `start` has to be less than 1440 and differ from its `end`, so a whole day is 0 to 1440, which is the default. A slot is blocked if any part of it is. |
-| `max_daily_changes` | How often a day may switch between paints, or between paint and empty. There's no limit by default. |
+| `paints` | Each kind's `name`, and the `min_minutes` that a run of it has to last. A run across midnight, the day start or the week's end is one run. |
+| `blocked` | Times that can't be changed, by calendar day and in minutes from midnight, whenever the day starts. One that ends before it starts goes on into the next day. Its `start` has to be less than 1440 and differ from its `end`, so a whole day is 0 to 1440, which is the default. A slot is blocked if any part of it is. |
+| `max_daily_changes` | How often a grid day may switch between paints, or between paint and empty. A change exactly at the day start belongs to the day that starts then. There's no limit by default. |
 | `slivers` | What happens to a run that an edit leaves too short. See below. |
 | `first_day` | The grid's first column. It's Monday by default. |
+| `day_start` | When each grid day starts, in minutes from midnight. It's 0 by default, and has to be less than 1440 and on a slot boundary. |
 
-There has to be a paint, and each needs its own name. A value that its field can't hold panics, so check settings from outside first, as with `SlotMinutes.of(n)` and `Paints.of(list)`.
+There has to be a paint, and each needs its own name. A value that its field can't hold panics, so check settings from outside first, as with `SlotMinutes.of(n)`, `Paints.of(list)` and `rules.with_day_start(n)`. Each returns none for a bad one.
 
 | `slivers` | A stroke's own paint is too short | A stroke cuts a run too short, or a copy makes one |
 |-|-|-|
@@ -50,10 +51,15 @@ There has to be a paint, and each needs its own name. A value that its field can
 | `:drop` | It gives way to what was there before. | That run is erased. |
 | `:refuse` | The edit is refused. | The edit is refused. |
 
+## Overnight hours
+A grid day lasts 24 hours from `day_start`, and is named for the calendar day on which it starts. With `day_start: 6 * 60`, slot 0 begins at 06:00, and Sunday runs into Monday morning. A bar's week is then one stroke, and the one line `Mon-Sat: 18:00-02:00 open`.
+
+Cells, strokes, keys, copies, a summary's groups and `:too_many_changes` use grid days. Blocked times and `:too_short` use calendar days and clock times. A summary splits runs at the day start. Its lines give clock times, and mark a span that begins on the next calendar day, as in `Sun: 22:00-01:00 open, 02:00-04:00 open (next day)`.
+
 ## Calls
 | Call | What it does |
 |-|-|
-| `Painter.new(rules)`, `Painter.open(rules, summary)` | Starts with an empty week, or a saved one. `open` fails if that has an unknown paint, doesn't fit the slots or breaks a limit. Use it, and not `expand`, for a summary from outside, since it checks the names before they're copied into slots. |
+| `Painter.new(rules)`, `Painter.open(rules, summary)` | Starts with an empty week, or a saved one. If that was saved with another day start, each paint keeps its calendar day and clock time. `open` fails if it has an unknown paint, doesn't fit the slots or breaks a limit by the new grid days. If its own day start is inside a slot, the error's `misfit_day_start()` returns that. Use it, and not `expand`, for a summary from outside, since it checks the names before they're copied into slots. |
 | `choose(name)` | Chooses the paint. It starts as the first. |
 | `press(cell)` | Starts a stroke. It erases if that cell has the chosen paint, and otherwise paints. |
 | `drag(cell)` | Moves the cursor, which is the stroke's far corner. |
@@ -63,14 +69,29 @@ There has to be a paint, and each needs its own name. A value that its field can
 | `copy_day(source, targets)` | Makes other days match one. `preview_copy` shows the result first. |
 | `press_key(key)` | Does the same jobs from the keyboard. Bind your keys to `:earlier`, `:later`, `:previous_day`, `:next_day`, `:day_start`, `:day_end`, `:toggle` (start or release a stroke), `:cancel`, `:next_paint`, `:copy_day` and `:paste_day`. |
 | `week.get(cell)`, `week.day(day)`, `week.changes_on(day)` | Reads `painter.week`, or a preview's. A slot is a paint's name, or none. |
-| `summary()` | Returns `groups` of matching `days`, each with its `spans` of minutes. It can be saved as JSON. Its `lines()` are for people, and `expand(slot_minutes)` returns the week. |
+| `week.cell_holding(time)`, `week.start_of(cell)` | Finds the cell that holds a `CalendarTime { day, minute }`, or the one at which a cell begins. |
+| `summary()` | Returns the `day_start`, and `groups` of matching `days`, each with its `spans` of minutes. It can be saved as JSON. Its `lines()` are for people, and `expand(slot_minutes)` returns the week, with that day start. |
 | `rules.columns()`, `rules.is_blocked(cell)`, `rules.nearest_cell(column, row)` | Helps to draw the grid, and to find the cell for a pointer, even one that has left it. |
 
 `release`, `copy_day` and `press_key` return the cells that were adjusted, or fail with a `Violation` that can be shown to the user. Passing a cell whose slot is past the day's end is a bug in the caller, and panics. A Painter is an ordinary value, so for undo, keep a copy from before the edit, and call its `cancel()` in case a stroke was under way.
 
+## The saved form
+This is the bar's week.
+```json
+{"day_start":360,"groups":[
+  {"days":["monday","tuesday","wednesday","thursday","friday","saturday"],
+   "spans":[{"start":1080,"end":1560,"paint":"open"}]},
+  {"days":["sunday"],"spans":[]}]}
+```
+- `day_start` is in minutes from midnight, from 0 to 1439. It's left out if it's 0.
+- A span's paint lasts from `start` up to `end`, on each of its group's `days`. Both are minutes from the midnight that begins that calendar day, so don't add `day_start` to them. From 1440 on, they're on the next calendar day, which after Sunday is Monday. So Saturday's 1560 is Sunday 02:00.
+- Each span is within `day_start` to `day_start + 1440`. `json.decode` fails with a reason if one isn't, or if the day start is out of range. Building such a `Summary` by hand panics, so change one with `Summary { ..saved, groups }`, which keeps its day start.
+
 ## What's proved
 These hold with any rules, and after any calls.
-- A painter has the rules that `new` or `open` was given, and no call changes them. No call or preview changes a blocked slot.
+- A painter has the rules that `new` or `open` was given, and no call changes them. No call or preview changes a blocked slot. Whenever the day starts, a slot is blocked exactly when it holds a blocked calendar day and minute.
+- If a summary opens, each minute of the calendar week has just the paint that its spans give it. So opening a painter's summary never moves its hours, whatever the two day starts and slot sizes.
+- `cell_holding` and `start_of` count slots from Monday's day start, and `with_day_start` accepts exactly the valid day starts.
 - A stroke that has wandered and shrunk is the same as one that went straight to its last cell, and nothing of it is kept before it's released.
 - A stroke's first cell decides whether it paints or erases. Each cell of its preview is as it was drawn unless it's listed as adjusted, and releasing keeps exactly that preview. Adjusted cells are on the grid, and each is listed once, in order from Monday.
 - A stroke or a copy that keeps the limits is accepted just as it was drawn. One that's only over the limit on changes is refused, and never trimmed. One that's refused leaves the week as it was.
@@ -78,17 +99,17 @@ These hold with any rules, and after any calls.
 - An edit stays close to where it's made. It changes no cell that's further from the stroke's block, or from the copy's target days, than the minimum length of the paint in that cell. With `:grow`, add the minimum length of the stroke's paint.
 - A copy never changes its source day.
 - Each key moves the cursor, or makes the edit, that it stands for. A stroke that's made with keys ends just like one that's dragged between the same cells, and `:cancel` leaves nothing of it.
-- A `Violation` is true of the week that's refused. A run of that paint starts on that day at that time and is too short, or that day is over the limit, or no paint has that name. A refused edit fails with the violation that its preview showed.
-- A `SummaryError` is true of the summary. That day is in two groups, or that span of it starts or ends inside a slot, or overlaps another paint.
+- A `Violation` is true of the week that's refused. A run of that paint starts on that calendar day at that clock time and is too short, or that grid day is over the limit, or no paint has that name. A refused edit fails with the violation that its preview showed.
+- A `SummaryError` is true of the summary. That day is in two groups, or that span of it starts or ends inside a slot, or overlaps another paint, or that's its day start and is inside a slot.
 - A summary expands back to exactly the painted week. Each day is in one group, and two days share a group exactly when they match. A group's spans are in order, and no two of them could be one.
 - Every call ends, and none panics unless it runs out of memory, or is given a cell past the day's end or a value that its type can't hold. A program that imports the package can say `must not panic`, as the one in test/importer.sh does.
 
-Minimum lengths and the limit on changes are checked on every edit, and when a week is opened. It's proved that this check is exact, across midnight and the week's end too, and that no week is kept without passing it.
+Minimum lengths and the limit on changes are checked on every edit, and when a week is opened. It's proved that this check is exact, across the day start and the week's end too, and that no week is kept without passing it.
 
 ## What's only tested
 - Which side a sliver grows on, and that it stops as soon as it's long enough. It's also only tested that, with `:grow` or `:drop`, nothing but blocked paint gets a stroke refused over a sliver.
-- The order of a summary's groups, its lines and its JSON, and the wording of errors.
+- The order of a summary's groups, its lines and its JSON, and the wording of errors, including the clock times in them.
 - Speed. test/largest.stet tries a slot for every minute, where an optimized build previews a stroke over the whole week in a millisecond or two. Opening a summary takes time for each slot of each span, even where they overlap, so limit the size of one from outside. With one-minute slots, a megabyte of repeated spans takes about 4 seconds.
 - That `open` refuses a long, unknown name without filling memory.
 
-The first is compared with a plain model in weekpaint.tests, after every call of generated sessions. Those have slots from half an hour to a day, up to four paints, minimums and blocked times that end inside a slot, keys, and calls in the middle of a stroke.
+The first is compared with a plain model in weekpaint.tests, after every call of generated sessions. Those have slots from half an hour to a day, any day start, saving and opening at another, up to four paints, minimums and blocked times that end inside a slot, keys, and calls in the middle of a stroke.
