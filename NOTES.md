@@ -1,8 +1,8 @@
 # Notes
 
 ## Open questions
-- **Should a saved day start that's inside a slot get its own error case?** A new case would stop any importer that matches on every `SummaryError` from compiling. So it's a `:misfit` of Monday's whole grid day, with no paint. Its text names the day start, and `misfit_day_start()` picks it out.
-- **How far does "importers need no change" go for one that says `must not panic`?** Such a program has more to prove in three places: if it changes `slot_minutes` on rules whose day start it doesn't know, builds a `Summary` from spans that it doesn't know, or uses an unknown span's time as a `Minute`. Each can now really be out of range. Counting spans from the day start would avoid the last two, but an older reader would then silently move the hours of a newer saved week.
+- **Should a gap that's too short for the paint stop a whole fill?** It can't grow, since that would cover painted hours. So it stays empty and is listed as adjusted, and the rest is filled. Only `:refuse` refuses the fill.
+- **Is a span's place in the file worth what it costs two kinds of importer?** It takes a JSON reader that's written by hand. So a program that has recorded a saved type with a `Summary` in it has to confirm once, by `stet accept`, that it reads as before. And a claim that a summary's JSON reads back can now only be tested. The other way is for `json.decode` to accept the span and `open` to refuse it, with a new error case that would break every full match on `SummaryError`.
 
 ## What must always hold
 1. A blocked slot never changes, and nor does a blocked clock time, whenever the day starts.
@@ -17,6 +17,8 @@
 10. If I'm told why something was refused, the paint, day and time that I'm told are really at fault.
 11. The rules are the ones that the developer gave, and no valid call panics.
 12. Changing when the day starts never moves my hours. If a saved week opens, every minute of the calendar week has the paint that I saved.
+13. Filling never changes an hour that I've already painted.
+14. Filling a second time with the same paint changes nothing.
 
 ## Other rules
 - A summary's lines give spans in the grid's order, with 24:00 for an end at midnight. An error gives a span as its line would.
@@ -31,8 +33,11 @@
 - A stroke may start on a blocked slot, and passes over any that it covers. Its block doesn't wrap around the grid's edges, and nor does the cursor.
 - A stroke keeps the paint that it started with. A second press drops it, and a refused release ends it.
 - `:paste_day` copies the marked day as it is then, and not as it was when it was marked.
-- A copy during a stroke is kept at once. It leaves out what the stroke has drawn, and the stroke goes on.
+- A copy or a fill during a stroke is kept at once. It leaves out what the stroke has drawn, and the stroke goes on.
+- A fill leaves blocked slots empty, and doesn't list them as adjusted. If it breaks the limit on changes on one day, it fills no day.
+- A gap that a fill joins to a run of the same paint is part of that run, however short the gap is.
 - A summary lists days from Monday, whatever `first_day` is. Empty days are a group with no spans, which its lines leave out. A group with no days is ignored.
 - A summary that's expanded may leave days out, and overlap spans of one paint. It's refused if a day is in two groups, two paints overlap, or a span starts or ends inside a slot. `open` reports an unknown paint first, and then a day start that's inside a slot, before any of those.
+- If several saved spans are outside their day, the first in the file is named. The reason is about its `start` if that's before the day start, and otherwise its `end`.
 - The demo takes an optional day start as HH:MM, and labels its hours by the clock. It refuses a bad one, or any further argument, with a message and exit code 2.
 - In the demo, only the left button paints, and only if it's pressed on the grid.
