@@ -98,6 +98,22 @@ pub fn copy_day(rules: Rules, week: Week, source: Day, targets: [Day]) -> Previe
   preview_of(rules, drawn, settled)
 }
 
+pub fn fill(rules: Rules, week: Week, paint: Paint) -> Preview {
+  require week.slot_minutes == rules.slot_minutes
+  claim result.week.slot_minutes == week.slot_minutes and result.week.day_start == week.day_start
+  claim rules.keep_blocked(week, result.week)
+  claim rules.is_verdict_on(result.week, result.violation)
+  claim is_faithful(rules, with_gaps_painted(rules, week, paint), result)
+  claim settles_fill(rules, with_gaps_painted(rules, week, paint), result.week)
+
+  drawn = with_gaps_painted(rules, week, paint)
+  var settled = drawn
+
+  // A sliver never grows here, since each slot beside it is blocked or was already painted.
+  if rules.slivers is not :refuse { slivers.erase(rules, edit settled) }
+  preview_of(rules, drawn, settled)
+}
+
 fn preview_of(rules: Rules, drawn: Week, take settled: Week) -> Preview {
   require drawn.slot_minutes == settled.slot_minutes
   claim result.week == old settled
@@ -160,6 +176,15 @@ pub spec fn settles_copy(rules: Rules, drawn: Week, source: Day, settled: Week) 
     }
 }
 
+// A fill's slivers are erased, and nothing else is adjusted.
+pub spec fn settles_fill(rules: Rules, drawn: Week, settled: Week) -> Bool {
+  if rules.slivers is :refuse {
+    settled == drawn
+  } else {
+    slivers.erases_slivers(rules, drawn, settled)
+  }
+}
+
 // Returns the week with the action applied to each cell of the block that isn't blocked.
 pub fn filled(rules: Rules, week: Week, block: Block, action: Action) -> Week {
   require week.slot_minutes == rules.slot_minutes
@@ -202,6 +227,29 @@ pub fn copied(rules: Rules, week: Week, source: Day, targets: [Day]) -> Week {
     cell = week.cell_at(index)
     if targets.has(cell.day) and not rules.is_blocked(cell) {
       drawn.slots[index] = week.day(source)[cell.slot]
+    }
+  }
+
+  drawn
+}
+
+// Returns the week with the paint in each empty slot that isn't blocked.
+pub fn with_gaps_painted(rules: Rules, week: Week, paint: Paint) -> Week {
+  require week.slot_minutes == rules.slot_minutes
+  claim result.slot_minutes == week.slot_minutes and result.day_start == week.day_start
+  claim every index, slot in result.slots {
+    slot
+      == if week.slots[index] is none and not rules.is_blocked(week.cell_at(index)) {
+        some(paint.name)
+      } else {
+        week.slots[index]
+      }
+  }
+
+  var drawn = week
+  for index, slot in week.slots {
+    if slot is none and not rules.is_blocked(week.cell_at(index)) {
+      drawn.slots[index] = paint.name
     }
   }
 

@@ -9,6 +9,7 @@ pub type Call =
   | release
   | cancel
   | copy_day(Day, List<Day>)
+  | fill
   | press_key(Key)
 
 // Any cell that the call names is on the grid, as `press` and `drag` require.
@@ -59,6 +60,7 @@ fn make_call(edit painter: Painter, call: Call) {
     :release => _ = painter.release()
     :cancel => painter.cancel()
     :copy_day(source, targets) => _ = painter.copy_day(source, targets)
+    :fill => _ = painter.fill()
     :press_key(key) => _ = painter.press_key(key)
   }
 }

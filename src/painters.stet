@@ -229,3 +229,34 @@ pub fn Painter.preview_copy(self, source: Day, targets: [Day]) -> Preview {
 
   edits.copy_day(@rules, @week, source, targets)
 }
+
+// Gives the chosen paint to all the empty time that isn't blocked, and returns the cells that it
+// left empty because they'd make a sliver. If that breaks a rule on any day, no day changes.
+pub fn Painter.fill(edit self) -> List<Cell> fails Violation {
+  spec previewed = (old self).preview_fill()
+
+  claim if previewed.violation is some(violation) { fails violation } else { succeeds }
+  claim @week == if succeeds { previewed.week } else { old @week }
+  claim if succeeds { result == previewed.adjusted }
+  claim if succeeds {
+    every cell in result { @week.has(cell) }
+  }
+
+  claim identical(self, Painter { ..old self, week: @week })
+
+  preview = @preview_fill()
+  if preview.violation is some(violation) { fail violation }
+  @week = preview.week
+  preview.adjusted
+}
+
+// Returns what `fill` would do now.
+pub fn Painter.preview_fill(self) -> Preview {
+  claim result.week.slot_minutes == @week.slot_minutes and result.week.day_start == @week.day_start
+  claim @rules.keep_blocked(@week, result.week)
+  claim @rules.is_verdict_on(result.week, result.violation)
+  claim edits.is_faithful(@rules, edits.with_gaps_painted(@rules, @week, @brush), result)
+  claim edits.settles_fill(@rules, edits.with_gaps_painted(@rules, @week, @brush), result.week)
+
+  edits.fill(@rules, @week, @brush)
+}

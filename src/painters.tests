@@ -169,6 +169,46 @@ test "a copy is refused if it would leave a sliver on its source" {
   expect painter.week == week_of("...a a...")
 }
 
+test "a fill passes over blocked slots, whether they're painted or empty" {
+  blocked = BlockedTime { days: [:monday], start: 360, end: 1080 }
+  var painter = open(Rules { ..four_slots, blocked: [blocked] }, ".b..")
+  expect painter.fill().is_empty()
+  expect picture_of(painter.week) == "ab.a aaaa aaaa aaaa aaaa aaaa aaaa"
+}
+
+const long_and_short = Rules {
+  ..four_slots,
+  paints: [two_slot_runs.paints[0], Paint { name: "b" }],
+}
+
+test "a gap that's too short to fill stays empty, and doesn't grow over other paint" {
+  var painter = open(Rules { ..long_and_short, slivers: each(:grow, :drop) }, "b.b. .baa .b..")
+  for _ in 0..2 {
+    expect painter.fill() == [at(:monday, 1)]
+    expect picture_of(painter.week) == "b.ba abaa abaa aaaa aaaa aaaa aaaa"
+  }
+}
+
+test "a fill that would make a sliver is refused if the rules say to" {
+  var painter = open(Rules { ..long_and_short, slivers: :refuse }, "b.b.")
+  expect painter.fill() fails :too_short(_, :monday, 360)
+  expect painter.week == week_of("b.b.")
+}
+
+test "a gap across the week's end is filled as one run" {
+  var painter = open(long_and_short, ".bbb bbbb bbbb bbbb bbbb bbbb bbb.")
+  expect painter.fill().is_empty()
+  expect picture_of(painter.week) == "abbb bbbb bbbb bbbb bbbb bbbb bbba"
+}
+
+test "a fill that makes too many changes on one day fills no day" {
+  blocked = BlockedTime { days: [:tuesday], start: 720, end: 1080 }
+  var painter = open(Rules { ..four_slots, blocked: [blocked], max_daily_changes: 2 }, ".... .b..")
+  expect painter.preview_fill().violation == :too_many_changes(:tuesday, 2)
+  expect painter.fill() fails :too_many_changes(:tuesday, 2)
+  expect painter.week == week_of(".... .b..")
+}
+
 fn Painter.type_keys(edit self, keys: [Key]) {
   for key in keys { _ = @press_key(key) }
 }
