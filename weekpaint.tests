@@ -42,6 +42,7 @@ type Call =
   | release
   | cancel
   | copy_day(DayNumber, List<DayNumber>)
+  | fill
   | press_key(Key)
   // Opens the same week with other times blocked, which is how paint gets into them.
   | reopen(Blockages)
@@ -270,6 +271,23 @@ fn Setup.copy_day(self, week: [u8], source: Int, targets: [DayNumber]) -> Outcom
   Outcome { drawn, settled }
 }
 
+// Only empty slots are written, so a gap that's too short goes back to being empty.
+fn Setup.fill(self, week: [u8], ink: u8) -> Outcome {
+  blocked = @blocked_slots()
+  gaps = List
+    .filled_by(week.size, index => index)
+    .filter(index => week[index] == '.' and not blocked[index])
+  var drawn = copy week
+  for index in gaps { drawn[index] = ink }
+
+  var settled = copy drawn
+  for index in gaps {
+    if @slivers is not :refuse and @is_sliver(drawn, index) { settled[index] = '.' }
+  }
+
+  Outcome { drawn, settled }
+}
+
 fn Setup.letters(self, week: Week) -> List<u8> {
   List.filled_by(@size(), index => (week.get(@cell(index)) else ".").bytes[0])
 }
@@ -339,6 +357,7 @@ fn Model.make(edit self, call: Call) -> Outcome {
     }
     :cancel => @stroke = none
     :copy_day(source, targets) => outcome = @setup.copy_day(@week, source, targets)
+    :fill => outcome = @setup.fill(@week, @brush)
     :press_key(key) => return @press_key(key)
     :reopen(blocked) => self = Model.new(Setup { ..@setup, blocked }, @week)
   }
@@ -362,6 +381,7 @@ fn Model.press_key(edit self, key: Key) -> Outcome {
     :next_paint => @brush = u8('a') + u8((@brush - 'a' + 1) % @setup.minimums.size)
     :copy_day => @source = day
     :paste_day => if @source is some(source) { return @make(:copy_day(source, [day])) }
+    :fill => return @make(:fill)
   }
 
   @unchanged()
@@ -376,6 +396,7 @@ fn make(edit painter: Painter, setup: Setup, call: Call) -> List<Cell> {
     :release => return painter.release()
     :cancel => painter.cancel()
     :copy_day(source, targets) => return painter.copy_day(Day.all[source], days_of(targets))
+    :fill => return painter.fill()
     :press_key(key) => return painter.press_key(key)
     :reopen(_) => painter = Painter.open(setup.rules(), painter.summary()) catch _ {
       panic("a painter's own summary was refused")
@@ -394,6 +415,9 @@ fn check_call(edit painter: Painter, edit model: Model, call: Call) {
   if call is :copy_day(source, targets) {
     preview = painter.preview_copy(Day.all[source], days_of(targets))
     setup.check_preview(preview, outcome)
+  } else if call is :fill {
+    preview = painter.preview_fill()
+    setup.check_preview(preview, outcome)
   }
 
   var refusals = setup.violations(outcome.settled)
@@ -403,7 +427,7 @@ fn check_call(edit painter: Painter, edit model: Model, call: Call) {
 
   adjusted = make(edit painter, setup, call) catch violation {
     expect refusals.has(violation)
-    if call is :release | :copy_day(_, _) { expect preview.violation == violation }
+    if call is :release | :copy_day(_, _) | :fill { expect preview.violation == violation }
     return
   }
 
@@ -511,7 +535,10 @@ fn random_step(edit rng: random.Rng, setup: Setup) -> Step {
   }
 }
 
-fn random_key(edit rng: random.Rng) -> Key { Key.all[rng.below(Key.all.size)] }
+// Fills leave few empty slots for the other edits to meet, so they have sessions of their own.
+const keys_without_fill = Key.all.filter(key => key is not :fill)
+
+fn random_key(edit rng: random.Rng) -> Key { keys_without_fill[rng.below(keys_without_fill.size)] }
 
 fn check_long_session(
   seed: Int,
@@ -519,6 +546,7 @@ fn check_long_session(
   slivers: Slivers,
   limit: Limit?,
   moves_day_start: Bool = false,
+  fills: Bool = false,
 ) {
   var rng = random.new(seed)
   setup = Setup {
@@ -537,6 +565,8 @@ fn check_long_session(
   check_steps(setup, List.filled_by(120, _ => {
     if moves_day_start and rng.below(8) == 0 {
       :move_day_start(rng.below(slots_per_day))
+    } else if fills and rng.below(12) == 0 {
+      :call(if rng.below(2) == 0 { :fill } else { :press_key(:fill) })
     } else {
       random_step(edit rng, setup)
     }
@@ -567,5 +597,18 @@ test "a painter agrees with the model as its week is saved and opened at other d
     each(Slivers.all),
     each(none, some(3)),
     moves_day_start: true,
+  )
+}
+
+test "a painter agrees with the model as its week is filled" {
+  set_time_limit(120s)
+  slots_per_day = each(1, 4, 9, 16)
+  check_long_session(
+    10_000 * slots_per_day + each(0..4),
+    slots_per_day,
+    each(Slivers.all),
+    each(none, some(3)),
+    moves_day_start: true,
+    fills: true,
   )
 }

@@ -19,17 +19,19 @@ pub type Key =
   | copy_day
   // Copies the source, as it is now, to the cursor's day. With no source, it does nothing.
   | paste_day
+  // Fills the whole week's empty time with the chosen paint.
+  | fill
 
 // Returns the cells that were adjusted, if the key made an edit.
 pub fn Painter.press_key(edit self, key: Key) -> List<Cell> fails Violation {
   spec before = old self
 
-  claim if fails or key is not (:toggle | :paste_day) { @week == old @week }
+  claim if fails or key is not (:toggle | :paste_day | :fill) { @week == old @week }
   claim if succeeds {
     every cell in result { @week.has(cell) }
   }
 
-  // A key that makes an edit keeps or refuses it just as `release` or `copy_day` would.
+  // A key that makes an edit keeps or refuses it just as `release`, `copy_day` or `fill` would.
   claim if before.edit_by(key) is some(preview) {
     if preview.violation is some(violation) {
       fails violation
@@ -72,6 +74,7 @@ pub fn Painter.press_key(edit self, key: Key) -> List<Cell> fails Violation {
     }
     :copy_day => @source_day = @cursor.day
     :paste_day => if @source_day is some(source) { return @copy_day(source, [@cursor.day]) }
+    :fill => return @fill()
   }
 
   []
@@ -86,6 +89,7 @@ fn Painter.move_cursor(edit self, columns: Move, rows: Move) {
 // Returns the preview of the edit that the key would make now, if it would make one.
 pub spec fn Painter.edit_by(self, key: Key) -> Preview? {
   if key is :toggle and @stroke is not none { return @preview() }
+  if key is :fill { return @preview_fill() }
   if key is :paste_day and @source_day is some(source) {
     return @preview_copy(source, [@cursor.day])
   }

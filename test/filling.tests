@@ -43,6 +43,14 @@ test "a fill paints all the empty time, as its preview showed" {
   expect painter.summary().lines() == [filled_weekdays, "Sat-Sun: 00:00-24:00 eco"]
 }
 
+test "the fill key gives the same week" {
+  var typed = warm_weekdays(), called = warm_weekdays()
+  _ = typed.press_key(:next_paint)
+  expect typed.press_key(:fill).is_empty()
+  fill(edit called, "eco")
+  expect typed.week == called.week
+}
+
 test "time that's erased after a fill is empty until the next one" {
   var painter = warm_weekdays()
   fill(edit painter, "eco")
