@@ -39,6 +39,7 @@ table meaning_of(key: tui.Key) -> Key? {
   :tab       => :next_paint
   :char('c') => :copy_day
   :char('v') => :paste_day
+  :char('f') => :fill
   else       => none
 }
 
@@ -126,7 +127,7 @@ fn view(edit app: App) {
   preview = app.painter.preview()
   ui.canvas(height: :fixed(9), draw: (edit frame) => draw_grid(edit frame, app.painter, preview))
   ui.label("Drag, or use Space and the arrows. Esc cancels.")
-  ui.label("Tab: paint ({app.painter.brush.name})   c, v: copy a day   q: quit")
+  ui.label("Tab: paint ({app.painter.brush.name})   c, v: copy a day   f: fill   q: quit")
   notice = if preview.violation is some(violation) {
     "Not allowed: {violation}"
   } else {

@@ -45,6 +45,19 @@ test "a stroke that breaks a rule is flagged before it's released, and then refu
   expect screen(edit session, edit app).contains("Refused: Mon would have more than 6 changes")
 }
 
+test "f fills the rest of the week, around the blocked time" {
+  var app = App { painter: Painter.new(rules) }, session = ui.Session.new((80, 24))
+  expect screen(edit session, edit app).contains("f: fill")
+  session.send_event(mouse(:press(:left), 1, 0))
+  session.send_event(mouse(:release(:left), 1, 0))
+  session.send_keys("\tf")
+
+  // Monday's first slot joins Sunday's run, but the one before 02:00 is too short for eco.
+  shown = screen(edit session, edit app)
+  expect shown.contains("Mon eww·xxxx{"e".repeat(40)}") and shown.contains("Adjusted 1 slot ")
+  expect shown.contains("Tue-Sun: 00:00-02:00 eco, 04:00-24:00 eco")
+}
+
 // Returns the app once it has been sent these events.
 fn after(events: [tui.Event]) -> App {
   var app = App { painter: Painter.new(rules) }, session = ui.Session.new((80, 24))
