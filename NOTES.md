@@ -38,6 +38,6 @@
 - A gap that a fill joins to a run of the same paint is part of that run, however short the gap is.
 - A summary lists days from Monday, whatever `first_day` is. Empty days are a group with no spans, which its lines leave out. A group with no days is ignored.
 - A summary that's expanded may leave days out, and overlap spans of one paint. It's refused if a day is in two groups, two paints overlap, or a span starts or ends inside a slot. `open` reports an unknown paint first, and then a day start that's inside a slot, before any of those.
-- If several saved spans are outside their day, the first in the file is named. The reason is about its `start` if that's before the day start, and otherwise its `end`.
+- If several saved times are outside their day, the first span's is named, and its `start` before its `end`. But a time that no day could hold, below 0 or from 2880 on, is named before any of those.
 - The demo takes an optional day start as HH:MM, and labels its hours by the clock. It refuses a bad one, or any further argument, with a message and exit code 2.
 - In the demo, only the left button paints, and only if it's pressed on the grid.

@@ -1,5 +1,8 @@
 // The compact form of a week, in which days that match are listed together.
 
+part saved_form
+
+import format { Reader }
 import json { Json }
 import ./spans { Span }
 import ./weeks { CalendarTime, Cell, ClockMinute, Day, SlotMinutes, Week, minutes_per_day }
@@ -13,9 +16,6 @@ pub data Summary { day_start: ClockMinute = 0, groups: List<Group> }
   where every group in groups {
     every span in group.spans { span.is_in_day(day_start) }
   }, "has a span that's outside the 24 hours from its day start"
-
-// A week that starts at midnight is saved just as it was before there were day starts.
-Summary is Json { omits_defaults = true }
 
 pub type SummaryError =
   // A day's second group might be meant to add to its first or to replace it.

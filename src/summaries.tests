@@ -148,6 +148,65 @@ test "a saved span has to be inside its grid day" {
   expect json.try_decode<Summary>(overnight.replace(time, outside)) is none
 }
 
+const warm_monday = `"groups":[{"days":["monday"],"spans":[{"start":600,"end":720,"paint":"warm"},`
+  + `{"start":1380,"end":1441,"paint":"warm"}]}]`
+
+fn refusal(members: Str) -> Text {
+  _ = json.decode<Summary>("\{{members}}") catch error { return "{error}" }
+  "none"
+}
+
+test refusal {
+  warm_monday                         => `"groups[0].spans[1].end": must be 0 to 1440`
+  `"day_start":660,` + warm_monday    => `"groups[0].spans[0].start": must be 660 to 2100`
+  warm_monday + `,"day_start":660`    => `"groups[0].spans[0].start": must be 660 to 2100`
+  warm_monday + `,"day_start":600`    => "none"
+  warm_monday.replace("1441", "2880") => `"groups[0].spans[1].end": must be 0 to 2879`
+  warm_monday.replace(`"monday"`, "") => `"groups[0].spans[1].end": must be 0 to 1440`
+  `"note":{"groups":[]},"groups":[{"end":1,"spans":[{"end":1501,"spans":[],"paint":"a","start":1500}],"days":[]}]` =>
+    `"groups[0].spans[0].start": must be 0 to 1440`
+}
+
+data SavedRoom is Json { name: Text, week: Summary }
+
+test "a span's place is given from the top of a larger file" {
+  saved = `[{"week":{"groups":[]},"name":"hall"},{"name":"den","week":{` + warm_monday + "}}]"
+  expect json.decode_strict<List<SavedRoom>>(saved) fails json.Error {
+    path: "[1].week.groups[0].spans[1].end",
+    ..,
+  }
+}
+
+type Count = Int where 0 <= it <= 3
+
+test "a span that's outside its day is picked out wherever it is" (
+  day_start: ClockMinute,
+  span: Span,
+  groups_before: Count,
+  spans_before: Count,
+  is_day_start_last: Bool,
+) {
+  good = List.filled(spans_before, whole_day(day_start))
+  groups = List.filled(groups_before, Group { days: [:monday], spans: good })
+    + [Group { days: [:sunday], spans: good + [span] + good }]
+  members: List<Text> = [
+    "\"day_start\":{day_start}",
+    json.encode(SavedForm { groups }).trim_prefix(`{`).trim_suffix(`}`),
+  ]
+  saved = (if is_day_start_last { members.reversed() } else { members }).join(",")
+
+  (earliest, latest) = (day_start, day_start + 1440)
+  wrong = [("start", span.start), ("end", span.end)].filter(
+    ((_, time)) => time < earliest or time > latest
+  )
+  if wrong.first() is some((field, _)) {
+    expect refusal(saved)
+      == "\"groups[{groups_before}].spans[{spans_before}].{field}\": must be {earliest} to {latest}"
+  } else {
+    expect json.decode<Summary>("\{{saved}}") == Summary { day_start, groups }
+  }
+}
+
 fn hourly_error(day_start: ClockMinute, saturday: [Span]) -> Text {
   summary = Summary { day_start, groups: [Group { days: [:saturday], spans: saturday }] }
   _ = summary.expand(60) catch error { return "{error}" }
