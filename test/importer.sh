@@ -16,7 +16,10 @@ cat > src/main.stet <<'END'
 must not panic
 must terminate
 
-import local/weekpaint { CalendarTime, Cell, Day, Key, Paint, Painter, Rules, SummaryError, Violation }
+import json
+import local/weekpaint {
+  CalendarTime, Cell, Day, Key, Paint, Painter, Rules, Summary, SummaryError, Violation,
+}
 
 const rules = Rules { slot_minutes: 30, paints: [Paint { name: "warm", min_minutes: 60 }] }
 
@@ -53,12 +56,16 @@ fn main() {
 
   for cell in painter.release() { _ = painter.week.get(cell) }
   for cell in painter.copy_day(:thursday, Day.all) { _ = painter.week.get(cell) }
+  filled = painter.preview_fill()
+  for cell in filled.adjusted { _ = filled.week.get(cell) }
+  for cell in painter.fill() { _ = painter.week.get(cell) }
   for key in Key.all {
     for cell in painter.press_key(key) { _ = painter.week.get(cell) }
   }
 
   painter.cancel()
   _ = Painter.open(rules, painter.summary()).summary().lines()
+  _ = Painter.open(rules, json.decode<Summary>(json.encode(painter.summary())))
   _ = reopen(painter) catch SummaryError(error) { Console.print(day_of(error).short_name) }
   start_days_at(Clock.now().seconds(), painter)
 }

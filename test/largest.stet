@@ -63,8 +63,35 @@ fn open_the_busiest_week_at_another_day_start() {
   check(back.summary() == saved, "the week back at midnight")
 }
 
+// Every other minute is empty, which makes as many gaps as there can be.
+fn fill_the_most_gaps() {
+  paints = [Paint { name: "on" }, Paint { name: "long", min_minutes: 2 }, Paint { name: "short" }]
+  spans = List.filled_by(720, at => Span { start: 2 * at, end: 2 * at + 1, paint: "on" })
+  saved = Summary { groups: [Group { days: Day.all, spans }] }
+  var painter = Painter.open(Rules { slot_minutes: 1, paints }, saved)
+
+  start = Clock.monotonic()
+  painter.choose("long")
+  check(painter.fill().size == 5040 and painter.summary() == saved, "the gaps that are too short")
+  painter.choose("short")
+  check(painter.fill().is_empty(), "the gaps that are long enough")
+  Console.print("two fills take {Clock.monotonic() - start}")
+  check(painter.summary().spans_on(:sunday).size == 1440, "the filled week")
+}
+
+fn find_the_last_span_outside_its_day() {
+  var saved = json.encode(busiest_week([Paint { name: "on" }]))
+  saved = saved.trim_suffix(`1440,"paint":"on"}]}]}`) + `1441,"paint":"on"}]}]}`
+  check(
+    json.find_read_error<Summary>(saved)?.path == "groups[6].spans[1439].end",
+    "the last span's place",
+  )
+}
+
 fn main() {
   drag_over_the_busiest_week()
   grow_a_click_to_the_whole_week()
   open_the_busiest_week_at_another_day_start()
+  fill_the_most_gaps()
+  find_the_last_span_outside_its_day()
 }
