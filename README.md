@@ -51,6 +51,8 @@ There has to be a paint, and each needs its own name. A value that its field can
 | `:drop` | It gives way to what was there before. | That run is erased. |
 | `:refuse` | The edit is refused. | The edit is refused. |
 
+A fill never covers paint, so its slivers can't grow. With `:grow` or `:drop`, a gap that would be too short stays empty and is listed as adjusted. With `:refuse`, the fill is refused.
+
 ## Overnight hours
 A grid day lasts 24 hours from `day_start`, and is named for the calendar day on which it starts. With `day_start: 6 * 60`, slot 0 begins at 06:00, and Sunday runs into Monday morning. A bar's week is then one stroke, and the one line `Mon-Sat: 18:00-02:00 open`.
 
@@ -67,13 +69,14 @@ Cells, strokes, keys, copies, a summary's groups and `:too_many_changes` use gri
 | `preview()` | Returns the `week` to draw, the cells that were `adjusted` for slivers, and any `violation` that would refuse the stroke. |
 | `release()`, `cancel()` | Keeps the stroke, or drops it. |
 | `copy_day(source, targets)` | Makes other days match one. `preview_copy` shows the result first. |
-| `press_key(key)` | Does the same jobs from the keyboard. Bind your keys to `:earlier`, `:later`, `:previous_day`, `:next_day`, `:day_start`, `:day_end`, `:toggle` (start or release a stroke), `:cancel`, `:next_paint`, `:copy_day` and `:paste_day`. |
+| `fill()` | Gives the chosen paint to all of the week's empty time that isn't blocked. It happens once, so time that's erased later stays empty. `preview_fill` shows the result first. |
+| `press_key(key)` | Does the same jobs from the keyboard. Bind your keys to `:earlier`, `:later`, `:previous_day`, `:next_day`, `:day_start`, `:day_end`, `:toggle` (start or release a stroke), `:cancel`, `:next_paint`, `:copy_day`, `:paste_day` and `:fill`. |
 | `week.get(cell)`, `week.day(day)`, `week.changes_on(day)` | Reads `painter.week`, or a preview's. A slot is a paint's name, or none. |
 | `week.cell_holding(time)`, `week.start_of(cell)` | Finds the cell that holds a `CalendarTime { day, minute }`, or the one at which a cell begins. |
 | `summary()` | Returns the `day_start`, and `groups` of matching `days`, each with its `spans` of minutes. It can be saved as JSON. Its `lines()` are for people, and `expand(slot_minutes)` returns the week, with that day start. |
 | `rules.columns()`, `rules.is_blocked(cell)`, `rules.nearest_cell(column, row)` | Helps to draw the grid, and to find the cell for a pointer, even one that has left it. |
 
-`release`, `copy_day` and `press_key` return the cells that were adjusted, or fail with a `Violation` that can be shown to the user. Passing a cell whose slot is past the day's end is a bug in the caller, and panics. A Painter is an ordinary value, so for undo, keep a copy from before the edit, and call its `cancel()` in case a stroke was under way.
+`release`, `copy_day`, `fill` and `press_key` return the cells that were adjusted, or fail with a `Violation` that can be shown to the user. Passing a cell whose slot is past the day's end is a bug in the caller, and panics. A Painter is an ordinary value, so for undo, keep a copy from before the edit, and call its `cancel()` in case a stroke was under way.
 
 ## The saved form
 This is the bar's week.
@@ -85,7 +88,14 @@ This is the bar's week.
 ```
 - `day_start` is in minutes from midnight, from 0 to 1439. It's left out if it's 0.
 - A span's paint lasts from `start` up to `end`, on each of its group's `days`. Both are minutes from the midnight that begins that calendar day, so don't add `day_start` to them. From 1440 on, they're on the next calendar day, which after Sunday is Monday. So Saturday's 1560 is Sunday 02:00.
-- Each span is within `day_start` to `day_start + 1440`. `json.decode` fails with a reason if one isn't, or if the day start is out of range. Building such a `Summary` by hand panics, so change one with `Summary { ..saved, groups }`, which keeps its day start.
+- Each span is within `day_start` to `day_start + 1440`. `json.decode` fails with its place in the file if one isn't, as in `"groups[0].spans[1].end": must be 0 to 1440`. It also fails if the day start is out of range. Building such a `Summary` by hand panics, so change one with `Summary { ..saved, groups }`, which keeps its day start.
+- A summary's JSON reader is written by hand. So a claim of yours that its JSON reads back has to be a `tested claim`. If you recorded a saved type that holds a `Summary` before that change, `stet check` asks you to confirm once that it's read the same, which it is.
+
+## If your program mustn't panic
+A program that says `must not panic` has three more things to check, since each could be out of range.
+- To change `slot_minutes` on rules whose day start you don't know, first check that `rules.day_start % slot_minutes == 0`.
+- To build a `Summary` from spans that you don't know, first check `span.is_in_day(day_start)` for each.
+- To use an unknown span's `start` or `end` as a `Minute`, convert it with `Minute.of`, since it may be past 1440.
 
 ## What's proved
 These hold with any rules, and after any calls.
@@ -94,10 +104,12 @@ These hold with any rules, and after any calls.
 - `cell_holding` and `start_of` count slots from Monday's day start, and `with_day_start` accepts exactly the valid day starts.
 - A stroke that has wandered and shrunk is the same as one that went straight to its last cell, and nothing of it is kept before it's released.
 - A stroke's first cell decides whether it paints or erases. Each cell of its preview is as it was drawn unless it's listed as adjusted, and releasing keeps exactly that preview. Adjusted cells are on the grid, and each is listed once, in order from Monday.
-- A stroke or a copy that keeps the limits is accepted just as it was drawn. One that's only over the limit on changes is refused, and never trimmed. One that's refused leaves the week as it was.
+- A stroke, a copy or a fill that keeps the limits is accepted just as it was drawn. One that's only over the limit on changes is refused, and never trimmed. One that's refused leaves the week as it was.
 - A cell is only adjusted because of a sliver. With `:grow`, the stroke's own sliver grows to its minimum if blocked slots leave it room, and only takes cells that are less than that length away. Otherwise it gives way to what was there. Then the slivers that are left are erased, apart from their blocked slots and a copy's source day. With `:refuse`, nothing is adjusted.
 - An edit stays close to where it's made. It changes no cell that's further from the stroke's block, or from the copy's target days, than the minimum length of the paint in that cell. With `:grow`, add the minimum length of the stroke's paint.
 - A copy never changes its source day.
+- A fill never changes a slot that has paint. Each empty slot that isn't blocked gets the chosen paint, unless it would be in a sliver. Then it stays empty and is listed as adjusted, or with `:refuse` the fill is refused. If every slot is painted or blocked, the fill succeeds and changes nothing.
+- A fill keeps exactly its preview, and leaves the cursor, the chosen paint, the marked day and any stroke alone. Filling again straight away with the same paint changes nothing.
 - Each key moves the cursor, or makes the edit, that it stands for. A stroke that's made with keys ends just like one that's dragged between the same cells, and `:cancel` leaves nothing of it.
 - A `Violation` is true of the week that's refused. A run of that paint starts on that calendar day at that clock time and is too short, or that grid day is over the limit, or no paint has that name. A refused edit fails with the violation that its preview showed.
 - A `SummaryError` is true of the summary. That day is in two groups, or that span of it starts or ends inside a slot, or overlaps another paint, or that's its day start and is inside a slot.
@@ -108,8 +120,8 @@ Minimum lengths and the limit on changes are checked on every edit, and when a w
 
 ## What's only tested
 - Which side a sliver grows on, and that it stops as soon as it's long enough. It's also only tested that, with `:grow` or `:drop`, nothing but blocked paint gets a stroke refused over a sliver.
-- The order of a summary's groups, its lines and its JSON, and the wording of errors, including the clock times in them.
+- The order of a summary's groups, its lines and its JSON, and the wording of errors, including the clock times in them and the place of a span that's outside its day.
 - Speed. test/largest.stet tries a slot for every minute, where an optimized build previews a stroke over the whole week in a millisecond or two. Opening a summary takes time for each slot of each span, even where they overlap, so limit the size of one from outside. With one-minute slots, a megabyte of repeated spans takes about 4 seconds.
 - That `open` refuses a long, unknown name without filling memory.
 
-The first is compared with a plain model in weekpaint.tests, after every call of generated sessions. Those have slots from half an hour to a day, any day start, saving and opening at another, up to four paints, minimums and blocked times that end inside a slot, keys, and calls in the middle of a stroke.
+The first is compared with a plain model in weekpaint.tests, after every call of generated sessions. Those have slots from half an hour to a day, any day start, saving and opening at another, up to four paints, minimums and blocked times that end inside a slot, keys, fills, and calls in the middle of a stroke.
