@@ -98,30 +98,33 @@ A program that says `must not panic` has three more things to check, since each 
 - To use an unknown span's `start` or `end` as a `Minute`, convert it with `Minute.of`, since it may be past 1440.
 
 ## What's proved
-These hold with any rules, and after any calls.
+These hold with any rules, and after any calls. They don't cover writing a summary as JSON or reading it back, which is only tested.
 - A painter has the rules that `new` or `open` was given, and no call changes them. No call or preview changes a blocked slot. Whenever the day starts, a slot is blocked exactly when it holds a blocked calendar day and minute.
 - If a summary opens, each minute of the calendar week has just the paint that its spans give it. So opening a painter's summary never moves its hours, whatever the two day starts and slot sizes.
-- `cell_holding` and `start_of` count slots from Monday's day start, and `with_day_start` accepts exactly the valid day starts.
+- `cell_holding` finds the cell that holds a time, and `start_of` the time at which a cell begins. `with_day_start` accepts exactly the valid day starts.
 - A stroke that has wandered and shrunk is the same as one that went straight to its last cell, and nothing of it is kept before it's released.
 - A stroke's first cell decides whether it paints or erases. Each cell of its preview is as it was drawn unless it's listed as adjusted, and releasing keeps exactly that preview. Adjusted cells are on the grid, and each is listed once, in order from Monday.
 - A stroke, a copy or a fill that keeps the limits is accepted just as it was drawn. One that's only over the limit on changes is refused, and never trimmed. One that's refused leaves the week as it was.
-- A cell is only adjusted because of a sliver. With `:grow`, the stroke's own sliver grows to its minimum if blocked slots leave it room, and only takes cells that are less than that length away. Otherwise it gives way to what was there. Then the slivers that are left are erased, apart from their blocked slots and a copy's source day. With `:refuse`, nothing is adjusted.
-- An edit stays close to where it's made. It changes no cell that's further from the stroke's block, or from the copy's target days, than the minimum length of the paint in that cell. With `:grow`, add the minimum length of the stroke's paint.
+- A cell is only adjusted because of a sliver, and with `:refuse` none is.
+- With `:grow`, a sliver of the stroke's own paint grows to its minimum, and only takes cells that are less than that length away. With `:drop`, or if blocked slots leave it no room, it gives way to what was there. With either setting, any other sliver is erased, apart from its blocked slots and any part on a copy's source day.
+- A stroke or a copy stays close to where it's made. Outside its block or its target days, a cell can only change if it's no further away than the minimum length of the paint that it had. A stroke that grows can reach further, by its own paint's minimum.
 - A copy never changes its source day.
-- A fill never changes a slot that has paint. Each empty slot that isn't blocked gets the chosen paint, unless it would be in a sliver. Then it stays empty and is listed as adjusted, or with `:refuse` the fill is refused. If every slot is painted or blocked, the fill succeeds and changes nothing.
+- A fill never changes a slot that has paint. If every slot is painted or blocked, it succeeds and changes nothing.
+- A fill that succeeds gives the chosen paint to each empty slot that isn't blocked, unless that would make a sliver. Such a slot stays empty, and is listed as adjusted. The whole fill is refused if it puts any day over the limit on changes, or with `:refuse` if it makes a sliver.
 - A fill keeps exactly its preview, and leaves the cursor, the chosen paint, the marked day and any stroke alone. Filling again straight away with the same paint changes nothing.
 - Each key moves the cursor, or makes the edit, that it stands for. A stroke that's made with keys ends just like one that's dragged between the same cells, and `:cancel` leaves nothing of it.
-- A `Violation` is true of the week that's refused. A run of that paint starts on that calendar day at that clock time and is too short, or that grid day is over the limit, or no paint has that name. A refused edit fails with the violation that its preview showed.
-- A `SummaryError` is true of the summary. That day is in two groups, or that span of it starts or ends inside a slot, or overlaps another paint, or that's its day start and is inside a slot.
+- A `Violation` names a real fault: a run that's too short and when it starts, a grid day that's over the limit, or a paint that the rules don't have. A refused edit fails with the violation that its preview showed.
+- A `SummaryError` names a real fault too: a day that's in two groups, a span that starts or ends inside a slot or overlaps another paint, or a day start that's inside a slot.
 - A summary expands back to exactly the painted week. Each day is in one group, and two days share a group exactly when they match. A group's spans are in order, and no two of them could be one.
-- Every call ends, and none panics unless it runs out of memory, or is given a cell past the day's end or a value that its type can't hold. A program that imports the package can say `must not panic`, as the one in test/importer.sh does.
+- Every call ends. None panics unless it runs out of memory, or is given a cell past the day's end or an invalid value, such as `Rules` with no paint or a slot size that doesn't divide the day. A program that imports the package can say `must not panic`, as the one in test/importer.sh does.
 
 Minimum lengths and the limit on changes are checked on every edit, and when a week is opened. It's proved that this check is exact, across the day start and the week's end too, and that no week is kept without passing it.
 
 ## What's only tested
 - Which side a sliver grows on, and that it stops as soon as it's long enough. It's also only tested that, with `:grow` or `:drop`, nothing but blocked paint gets a stroke refused over a sliver.
-- The order of a summary's groups, its lines and its JSON, and the wording of errors, including the clock times in them and the place of a span that's outside its day.
+- A summary's JSON: what's written, that it reads back the same, and the place that's given for a span outside its day.
+- What a summary's lines say, the order of its groups, and the wording of errors, including the clock times in them.
 - Speed. test/largest.stet tries a slot for every minute, where an optimized build previews a stroke over the whole week in a millisecond or two. Opening a summary takes time for each slot of each span, even where they overlap, so limit the size of one from outside. With one-minute slots, a megabyte of repeated spans takes about 4 seconds.
 - That `open` refuses a long, unknown name without filling memory.
 
-The first is compared with a plain model in weekpaint.tests, after every call of generated sessions. Those have slots from half an hour to a day, any day start, saving and opening at another, up to four paints, minimums and blocked times that end inside a slot, keys, fills, and calls in the middle of a stroke.
+How slivers grow is compared with a plain model in weekpaint.tests, after every call of generated sessions. Those have slots from half an hour to a day, any day start, saving and opening at another, up to four paints, minimums and blocked times that end inside a slot, keys, fills, and calls in the middle of a stroke.
