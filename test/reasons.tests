@@ -1,7 +1,7 @@
 // What someone is told about a saved week that can't be read.
 
 import json
-import weekpaint { Summary }
+import weekpaint { ClockMinute, Summary }
 
 fn reason(saved: Str) -> Text {
   _ = json.decode<Summary>(saved) catch error { return "{error}" }
@@ -28,4 +28,88 @@ test reason_for {
   "-30 3000", 0            => `"groups[0].spans[0].start": must be 0 to 1440`
   "1320 360", 0            => `"groups[0].spans[0]": must end after it starts`
   "600 600", 0             => `"groups[0].spans[0]": must end after it starts`
+}
+
+type Offset = Int where 0 <= it <= 1440
+
+// A time as it might be saved, in its day or any distance from it.
+type Time = in_day(Offset) | early(u32) | late(u32) | too_early_for_int | too_late_for_int
+
+fn Time.written(self, day_start: ClockMinute) -> Text {
+  match self {
+    :in_day(offset) => "{day_start + offset}"
+    :early(minutes) => "{day_start - 1 - minutes}"
+    :late(minutes) => "{day_start + 1441 + minutes}"
+    :too_early_for_int => "-" + "9".repeat(20)
+    :too_late_for_int => "9".repeat(400)
+  }
+}
+
+// Two times seldom make a good span, so a span can also be one that's known to be good.
+type SavedSpan = whole_day | between(start: Time, end: Time)
+type SavedSpans = List<SavedSpan> where it.size <= 4
+type SavedGroups = List<SavedSpans> where it.size <= 4
+data SavedWeek { day_start: ClockMinute, groups: SavedGroups, has_members_reversed: Bool }
+
+fn SavedSpan.times(self) -> (Time, Time) {
+  match self {
+    :whole_day => (:in_day(0), :in_day(1440))
+    :between(start, end) => (start, end)
+  }
+}
+
+fn SavedWeek.object(self, members: [Text]) -> Text {
+  "\{{(if @has_members_reversed { members.reversed() } else { copy members }).join(",")}}"
+}
+
+fn SavedWeek.written(self) -> Text {
+  groups = @groups.map(group => {
+    spans = group.map(span => {
+      (start, end) = span.times()
+      @object([
+        "\"start\":{start.written(@day_start)}",
+        "\"end\":{end.written(@day_start)}",
+        `"paint":"warm"`,
+      ])
+    })
+
+    @object([`"days":["monday"]`, "\"spans\":[{spans.join(",")}]"])
+  })
+
+  @object(["\"day_start\":{@day_start}", "\"groups\":[{groups.join(",")}]"])
+}
+
+fn SavedWeek.range(self) -> Text { "must be {@day_start} to {@day_start + 1440}" }
+
+// Lists the reason for each bad span, in the file's order.
+fn SavedWeek.faults(self) -> List<Text> {
+  var faults = List<Text>()
+  for group_at, group in @groups {
+    for span_at, span in group {
+      place = "groups[{group_at}].spans[{span_at}]"
+      match span.times() {
+        (:in_day(start), :in_day(end)) => if end <= start {
+          faults.push("\"{place}\": must end after it starts")
+        }
+        (:in_day(_), _) => faults.push("\"{place}.end\": {@range()}")
+        else => faults.push("\"{place}.start\": {@range()}")
+      }
+    }
+  }
+
+  faults
+}
+
+test "the first bad span is named, with what's wrong with it" (week: SavedWeek) {
+  expect reason(week.written()) == (week.faults().first() else "none")
+}
+
+test "json.decode refuses the same weeks, and gives no range but the saved day's" (
+  week: SavedWeek,
+) {
+  error = json.find_read_error<Summary>(week.written())
+  expect (error is none) == week.faults().is_empty()
+  if error is some(told) and "{told.reason}".contains(" to ") {
+    expect "{told.reason}" == week.range()
+  }
 }
