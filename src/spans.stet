@@ -8,7 +8,8 @@ pub type Minute = Int where 0 <= it <= minutes_per_day
 
 // Paint from `start` up to `end`, within one grid day. They count from midnight and not from the
 // day start, so a reader that ignores the day start can't take them for other hours.
-pub data Span is Json { start: DayMinute, end: DayMinute, paint: Text } where start < end
+pub data Span is Json { start: DayMinute, end: DayMinute, paint: Text }
+  where start < end, "must end after it starts"
 
 pub Span is Shown {
   fn text(self) -> Text {

@@ -152,7 +152,7 @@ const warm_monday = `"groups":[{"days":["monday"],"spans":[{"start":600,"end":72
   + `{"start":1380,"end":1441,"paint":"warm"}]}]`
 
 fn refusal(members: Str) -> Text {
-  _ = json.decode<Summary>("\{{members}}") catch error { return "{error}" }
+  _ = Summary.from_json("\{{members}}") catch error { return "{error}" }
   "none"
 }
 
@@ -161,7 +161,7 @@ test refusal {
   `"day_start":660,` + warm_monday    => `"groups[0].spans[0].start": must be 660 to 2100`
   warm_monday + `,"day_start":660`    => `"groups[0].spans[0].start": must be 660 to 2100`
   warm_monday + `,"day_start":600`    => "none"
-  warm_monday.replace("1441", "2880") => `"groups[0].spans[1].end": must be 0 to 2879`
+  warm_monday.replace("1441", "2880") => `"groups[0].spans[1].end": must be 0 to 1440`
   warm_monday.replace(`"monday"`, "") => `"groups[0].spans[1].end": must be 0 to 1440`
   `"note":{"groups":[]},"groups":[{"end":1,"spans":[{"end":1501,"spans":[],"paint":"a","start":1500}],"days":[]}]` =>
     `"groups[0].spans[0].start": must be 0 to 1440`

@@ -26,7 +26,8 @@ pub type SlotMinutes = Int where 1 <= it <= minutes_per_day and minutes_per_day 
 pub type ClockMinute = Int where 0 <= it < minutes_per_day
 
 // Minutes from the midnight before a grid day starts, which go on past 1440 into the next morning.
-pub type DayMinute = Int where 0 <= it < 2 * minutes_per_day
+// A reader's own message would give this range, which is wider than any one day's.
+pub type DayMinute = Int where 0 <= it < 2 * minutes_per_day, "is outside its day"
 
 // A calendar day, and a time on its clock.
 pub data CalendarTime { day: Day, minute: ClockMinute }

@@ -82,10 +82,11 @@ fn fill_the_most_gaps() {
 fn find_the_last_span_outside_its_day() {
   var saved = json.encode(busiest_week([Paint { name: "on" }]))
   saved = saved.trim_suffix(`1440,"paint":"on"}]}]}`) + `1441,"paint":"on"}]}]}`
-  check(
-    json.find_read_error<Summary>(saved)?.path == "groups[6].spans[1439].end",
-    "the last span's place",
-  )
+  _ = Summary.from_json(saved) catch error {
+    return check(error.path == "groups[6].spans[1439].end", "the last span's place")
+  }
+
+  panic("a span outside its day was read")
 }
 
 fn main() {

@@ -4,7 +4,7 @@ import json
 import weekpaint { ClockMinute, Summary }
 
 fn reason(saved: Str) -> Text {
-  _ = json.decode<Summary>(saved) catch error { return "{error}" }
+  _ = Summary.from_json(saved) catch error { return "{error}" }
   "none"
 }
 
@@ -28,6 +28,49 @@ test reason_for {
   "-30 3000", 0            => `"groups[0].spans[0].start": must be 0 to 1440`
   "1320 360", 0            => `"groups[0].spans[0]": must end after it starts`
   "600 600", 0             => `"groups[0].spans[0]": must end after it starts`
+}
+
+test "a time is judged by its value, however it's written" {
+  expect reason_for("360 " + each("3000.0", "3e3", "1e999", `"9007199254740993"`), 0)
+    == `"groups[0].spans[0].end": must be 0 to 1440`
+  expect reason_for("360.0 480.0, 600.0 600", 0) == `"groups[0].spans[1]": must end after it starts`
+}
+
+const good = monday("360 480", 360)
+
+test "any other fault is told as json.decode tells it" {
+  (right, wrong) = each(
+    ("monday", "mon"),
+    ("480", "480.5"),
+    ("480", "48e1"),
+    ("480", `"480"`),
+    ("480", "null"),
+    (`"end":480,`, ""),
+    (`"end":480,`, `"end":480,"end":510,`),
+    (`,"paint":"warm"`, ""),
+    (`"spans":[`, `"spans":[7,`),
+    (`"spans"`, `"hours"`),
+    (`"groups"`, `"week"`),
+    (`:360}`, `:1440}`),
+    (`:360}`, `:360`),
+  )
+  saved = good.replace(right, wrong)
+  expect reason(saved) == "{json.find_read_error<Summary>(saved) else panic("it was read")}"
+}
+
+test "no range is given from a day start that's in doubt" {
+  saved = monday("600 3000", 360)
+  expect reason(saved.replace("360", "1440")) == `"day_start": must be 0 to 1439`
+  expect Summary.from_json(saved.replace("360", `360,"day_start":0`)) fails json.Error {
+    cause: :duplicate_name,
+    ..,
+  }
+}
+
+test "a member that's skipped doesn't hide a bad span" {
+  note = each(`{"a":1,"a":2}`, "[".repeat(150) + "]".repeat(150))
+  expect reason(monday("600 3000", 360).replace("360", "360,\"note\":{note}"))
+    == `"groups[0].spans[0].end": must be 360 to 1800`
 }
 
 type Offset = Int where 0 <= it <= 1440
