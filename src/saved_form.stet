@@ -113,3 +113,9 @@ fn time_in_day(time: json.Node, day_start: ClockMinute) -> Int fails json.Error 
 
   time.decode<Int>()
 }
+
+// This can only be proved while Stet writes the reader. So can an importer's own claims about its
+// files, and only then can it tag or flatten a summary.
+pub proof fn reads_back_from_json(summary: Summary) {
+  claim Summary.from_json(json.encode(summary).bytes) == summary
+}

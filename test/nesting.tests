@@ -44,3 +44,20 @@ test "a span that's outside its day is refused wherever its summary is" {
   expect json.decode<Room>(as_room(too_long)) fails json.Error { .. }
   expect json.decode<Choice>(as_choice(too_long)) fails json.Error { .. }
 }
+
+data Saved is Json { schedule: Schedule, room: Room, choice: Choice, plain: Summary }
+
+test "any summary is written with the same members wherever it is, and reads back" (week: Summary) {
+  members = json.encode(week).trim_prefix(`{`).trim_suffix(`}`)
+  saved = Saved {
+    schedule: :weekly(week),
+    room: Room { name: "bar", week: format.Flat(week) },
+    choice: :weekly(week),
+    plain: week,
+  }
+
+  expect json.encode(saved.schedule) == as_schedule(members)
+  expect json.encode(saved.room) == as_room(members)
+  expect json.encode(saved.choice) == as_choice(members)
+  expect json.decode_strict<Saved>(json.encode(saved)) == saved
+}
