@@ -2,7 +2,6 @@
 
 part saved_form
 
-import format { Reader }
 import json { Json }
 import ./spans { Span }
 import ./weeks { CalendarTime, Cell, ClockMinute, Day, SlotMinutes, Week, minutes_per_day }

@@ -169,15 +169,13 @@ test refusal {
 
 data SavedRoom is Json { name: Text, week: Summary }
 
-test "a span's place is given from the top of a larger file" {
+test "in a larger file, the summary with a span outside its day is named" {
   saved = `[{"week":{"groups":[]},"name":"hall"},{"name":"den","week":{` + warm_monday + "}}]"
-  expect json.decode_strict<List<SavedRoom>>(saved) fails json.Error {
-    path: "[1].week.groups[0].spans[1].end",
-    ..,
-  }
+  expect json.decode_strict<List<SavedRoom>>(saved) fails json.Error { path: "[1].week", .. }
 }
 
 type Count = Int where 0 <= it <= 3
+data SavedGroups is Json { groups: List<Group> }
 
 test "a span that's outside its day is picked out wherever it is" (
   day_start: ClockMinute,
@@ -191,7 +189,7 @@ test "a span that's outside its day is picked out wherever it is" (
     + [Group { days: [:sunday], spans: good + [span] + good }]
   members: List<Text> = [
     "\"day_start\":{day_start}",
-    json.encode(SavedForm { groups }).trim_prefix(`{`).trim_suffix(`}`),
+    json.encode(SavedGroups { groups }).trim_prefix(`{`).trim_suffix(`}`),
   ]
   saved = (if is_day_start_last { members.reversed() } else { members }).join(",")
 

@@ -152,7 +152,7 @@ test "json.decode refuses the same weeks, and gives no range but the saved day's
 ) {
   error = json.find_read_error<Summary>(week.written())
   expect (error is none) == week.faults().is_empty()
-  if error is some(told) and "{told.reason}".contains(" to ") {
-    expect "{told.reason}" == week.range()
+  if error is some(told) {
+    expect "{told.reason}" == week.range() or not "{told.reason}".contains(" to ")
   }
 }
