@@ -43,6 +43,11 @@ fn start_days_at(minutes: Int, saved: Painter) {
   _ = week.start_of(cell)
 }
 
+fn show_stroke(painter: Painter) {
+  stroke = painter.stroke else return
+  Console.print(painter.week.get(stroke.first) else "empty")
+}
+
 fn main() {
   var painter = Painter.new(rules)
   painter.choose("warm")
@@ -68,6 +73,9 @@ fn main() {
   _ = Painter.open(rules, json.decode<Summary>(json.encode(painter.summary())))
   _ = reopen(painter) catch SummaryError(error) { Console.print(day_of(error).short_name) }
   start_days_at(Clock.now().seconds(), painter)
+
+  painter.press(rules.nearest_cell(0, Clock.now().seconds()))
+  show_stroke(painter)
 }
 END
 
