@@ -18,7 +18,7 @@ must terminate
 
 import json
 import local/weekpaint {
-  CalendarTime, Cell, Day, Key, Paint, Painter, Rules, Summary, SummaryError, Violation,
+  CalendarTime, Cell, Day, Key, Paint, Painter, Rules, Summary, SummaryError, Violation, Week,
 }
 
 const rules = Rules { slot_minutes: 30, paints: [Paint { name: "warm", min_minutes: 60 }] }
@@ -46,6 +46,31 @@ fn start_days_at(minutes: Int, saved: Painter) {
 fn show_stroke(painter: Painter) {
   stroke = painter.stroke else return
   Console.print(painter.week.get(stroke.first) else "empty")
+}
+
+// Given only the painter, this reads every cell that it can give, from each week that it can give.
+fn read_every_cell(painter: Painter) {
+  read_from(painter, painter.week)
+  read_from(painter, painter.preview().week)
+  read_from(painter, painter.preview_copy(:monday, Day.all).week)
+  read_from(painter, painter.preview_fill().week)
+}
+
+fn read_from(painter: Painter, week: Week) {
+  require week.slot_minutes == painter.week.slot_minutes
+
+  if painter.block() is some(block) {
+    for day in block.days {
+      for slot in block.first_slot..=block.last_slot { _ = week.get(Cell { day, slot }) }
+    }
+  }
+
+  if painter.stroke is some(stroke) { _ = week.get(stroke.first) }
+  _ = week.get(painter.cursor)
+  _ = week.get(painter.rules.nearest_cell(0, Clock.now().seconds()))
+  for cell in painter.preview().adjusted { _ = week.get(cell) }
+  for cell in painter.preview_copy(:monday, Day.all).adjusted { _ = week.get(cell) }
+  for cell in painter.preview_fill().adjusted { _ = week.get(cell) }
 }
 
 fn main() {
@@ -76,6 +101,20 @@ fn main() {
 
   painter.press(rules.nearest_cell(0, Clock.now().seconds()))
   show_stroke(painter)
+  read_every_cell(painter)
+
+  // Paints that are written out need no check, even if their minimums are unknown.
+  min_minutes = painter.brush.min_minutes
+  _ = Painter.new(Rules {
+    slot_minutes: 30,
+    paints: [
+      Paint { name: "warm", min_minutes },
+      Paint { name: "cool", min_minutes },
+      Paint { name: "eco" },
+      Paint { name: "frost guard" },
+      Paint { name: "off" },
+    ],
+  })
 }
 END
 
