@@ -9,11 +9,11 @@ import ./weeks { Cell, ClockMinute, Day, DayMinute, SlotMinutes, Week, minutes_p
 pub data BlockedTime { days: List<Day>, start: Minute = 0, end: Minute = minutes_per_day }
   where start != end and start < minutes_per_day
 
-pub type Paints = List<Paint> where not it.is_empty() and has_distinct_names(it)
-
-fn has_distinct_names(paints: [Paint]) -> Bool {
-  paints.all(paint => paints.count(other => other.name == paint.name) == 1)
-}
+// Names are compared in pairs, since an importer's `must not panic` gives up on counting them.
+pub type Paints = List<Paint>
+  where not it.is_empty() and every at, paint in it {
+    every earlier in it[..at] { earlier.name != paint.name }
+  }
 
 // What to do when an edit would leave a run shorter than its minimum.
 pub type Slivers =

@@ -58,3 +58,12 @@ test "a day start is less than 24 hours, and on a slot boundary" {
   expect half_hours.with_day_start(valid) == Rules { ..half_hours, day_start: valid }
   expect half_hours.with_day_start(each(375, 1440, -30, Int.min_value(), Int.max_value())) is none
 }
+
+type Name = a | b | c | d | e
+
+test "paints are accepted exactly when there are some, and no two have one name" (
+  names: List<Name>,
+) {
+  expect (Paints.of(names.map(name => Paint { name: name.name })) is not none)
+    == (not names.is_empty() and Set.of(names).size == names.size)
+}

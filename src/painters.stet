@@ -27,6 +27,7 @@ pub type Painter {
   where week.slot_minutes == rules.slot_minutes
     and week.day_start == rules.day_start
     and week.has(cursor)
+    and (if stroke is some(under_way) { week.has(under_way.first) })
   claim @rules.allow(@week)
   claim @rules.paints.has(@brush)
   claim if @stroke is some(stroke) and stroke.action is :paint(paint) { @rules.paints.has(paint) }
