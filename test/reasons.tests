@@ -1,7 +1,7 @@
-// What someone is told about a saved week that can't be read.
+// What someone is told about a saved week that can't be read or opened.
 
 import json
-import weekpaint { ClockMinute, Summary }
+import weekpaint { ClockMinute, Day, Group, Paint, Painter, Rules, Span, Summary }
 
 fn reason(saved: Str) -> Text {
   _ = Summary.from_json(saved) catch error { return "{error}" }
@@ -155,4 +155,38 @@ test "json.decode refuses the same weeks, and gives no range but the saved day's
   if error is some(told) {
     expect "{told.reason}" == week.range() or not "{told.reason}".contains(" to ")
   }
+}
+
+const warm_and_eco = Rules {
+  slot_minutes: 30,
+  paints: [Paint { name: "warm" }, Paint { name: "eco" }],
+}
+
+// Returns the week's lines, or the reason that it doesn't open.
+fn opened(saved: Summary) -> Text {
+  Painter.open(warm_and_eco, saved).summary().lines().join("; ") catch error { "{error}" }
+}
+
+const warm_morning = Group {
+  days: [:monday],
+  spans: [Span { start: 360, end: 480, paint: "warm" }],
+}
+
+fn noon(days: [Day], paint: Str) -> Group {
+  Group { days, spans: [Span { start: 600, end: 720, paint }] }
+}
+
+test "an unknown paint is reported before a repeated day, or a day start inside a slot" {
+  groups: List<Group> = [warm_morning, noon([:monday], "hot")]
+  expect opened(Summary { day_start: each(0, 15), groups: each(groups, groups.reversed()) })
+    == "there's no paint named hot"
+}
+
+test "a repeated day is reported if its paints are known" {
+  expect opened(Summary { groups: [warm_morning, noon([:monday], "eco")] })
+    == "Mon is in more than one group"
+}
+
+test "an unknown paint in a group with no days is ignored" {
+  expect opened(Summary { groups: [warm_morning, noon([], "hot")] }) == "Mon: 06:00-08:00 warm"
 }
