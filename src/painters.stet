@@ -54,6 +54,13 @@ pub fn Painter.open(take rules: Rules, saved: Summary) -> Painter fails SummaryE
     result.week == saved.expand(rules.slot_minutes).starting_at(rules.day_start)
   }
 
+  // An unknown paint is reported before any other fault, unless its group has no days.
+  claim every group in saved.groups {
+    if not group.days.is_empty() and group.spans.any(span => not rules.has_paint(span.paint)) {
+      fails Violation.unknown_paint(_)
+    }
+  }
+
   claim if fails SummaryError(error) { saved.is_wrong_as(error, rules.slot_minutes) }
   claim if fails Violation(violation) {
     if saved.expand(rules.slot_minutes) returns week {

@@ -190,3 +190,38 @@ test "a repeated day is reported if its paints are known" {
 test "an unknown paint in a group with no days is ignored" {
   expect opened(Summary { groups: [warm_morning, noon([], "hot")] }) == "Mon: 06:00-08:00 warm"
 }
+
+// There are few days, so that groups often share one.
+type SomeDay = monday | thursday | sunday
+type Days = List<SomeDay> where it.size <= 2
+type Name = warm | eco | hot | cold
+type Names = List<Name> where it.size <= 2
+type NamedGroups = List<(Days, Names)> where it.size <= 4
+
+test "the unknown paint that's named is on the earliest day, and then first in the file" (
+  groups: NamedGroups,
+  has_misfit_day_start: Bool,
+) {
+  saved = Summary {
+    day_start: if has_misfit_day_start { 15 } else { 0 },
+    groups: groups.map(((days, names)) => Group {
+      days: days.filter_map(day => Day.from_name(day.name)),
+      spans: names.map(name => Span { start: 600, end: 720, paint: name.name }),
+    }),
+  }
+
+  var unknown = List<(Int, Name)>()
+  for (days, names) in groups {
+    first_day = days.map(day => Int(day)).min() else continue
+    for name in names {
+      if name is not (:warm | :eco) { unknown.push((first_day, name)) }
+    }
+  }
+
+  // The sort is stable, so those of one day stay in the file's order.
+  if unknown.sorted_by(((day, _)) => day).first() is some((_, name)) {
+    expect opened(saved) == "there's no paint named {name.name}"
+  } else {
+    expect not opened(saved).contains("no paint")
+  }
+}
