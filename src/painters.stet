@@ -6,7 +6,7 @@ import ./edits { Action, Block, Preview }
 import ./limits { Rules, Violation }
 import ./runs { Paint }
 import ./slivers
-import ./summaries { Summary, SummaryError }
+import ./summaries { Group, Summary, SummaryError }
 import ./weeks { CalendarTime, Cell, Day, Week }
 
 // A stroke covers the block from its first cell to the cursor. It writes nothing until it's
@@ -81,16 +81,32 @@ pub fn Painter.open(take rules: Rules, saved: Summary) -> Painter fails SummaryE
   starting_with(rules, week)
 }
 
+// Looks at the days from Monday. A day may be in several groups, since that isn't checked yet.
 fn first_unknown_paint(rules: Rules, saved: Summary) -> Text? {
   claim if result is some(name) { saved.has_paint(name) and not rules.has_paint(name) }
+  claim if result is none {
+    every group in saved.groups { group.days.is_empty() or knows_paints(rules, group) }
+  }
 
-  for day in Day.all {
-    for span in saved.spans_on(day) {
-      if not rules.has_paint(span.paint) { return span.paint }
+  for at, day in Day.all {
+    invariant every group in saved.groups {
+      if any done in group.days { Int(done) < at } { knows_paints(rules, group) }
+    }
+
+    for group in saved.groups {
+      if not group.days.has(day) { continue }
+
+      for span in group.spans {
+        if not rules.has_paint(span.paint) { return span.paint }
+      }
     }
   }
 
   none
+}
+
+spec fn knows_paints(rules: Rules, group: Group) -> Bool {
+  every span in group.spans { rules.has_paint(span.paint) }
 }
 
 fn starting_with(take rules: Rules, take week: Week) -> Painter {

@@ -2,7 +2,6 @@ import tasks
 import ./limits { BlockedTime }
 import ./pictures { picture_of, week_of }
 import ./spans { Span }
-import ./summaries { Group }
 
 const four_slots = Rules { slot_minutes: 360, paints: [Paint { name: "a" }, Paint { name: "b" }] }
 

@@ -138,8 +138,8 @@ pub spec fn Summary.paints(self, time: CalendarTime, name: Str) -> Bool {
 }
 
 pub spec fn Summary.has_paint(self, name: Str) -> Bool {
-  any day: Day {
-    any span in @spans_on(day) { span.paint == name }
+  any group in @groups {
+    not group.days.is_empty() and any span in group.spans { span.paint == name }
   }
 }
 
@@ -259,6 +259,15 @@ pub proof fn keeps_paint(summary: Summary, slot_minutes: SlotMinutes, name: Str)
   }
 
   if summary.expand(slot_minutes) returns week {
+    // No day is in two groups, so each group's spans are the ones that were expanded.
+    prove every group in summary.groups {
+      every day in group.days { summary.spans_on(day) == group.spans }
+    }
+
+    prove any day: Day {
+      any span in summary.spans_on(day) { span.paint == name }
+    }
+
     prove every day: Day {
       every span in summary.spans_on(day) {
         slot = (span.start - summary.day_start) / slot_minutes
