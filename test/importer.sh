@@ -18,7 +18,8 @@ must terminate
 
 import json
 import local/weekpaint {
-  CalendarTime, Cell, Day, Key, Paint, Painter, Rules, Summary, SummaryError, Violation, Week,
+  BlockedTime, CalendarTime, Cell, ClockMinute, Day, DayMinute, Group, Key, Minute, Paint, Painter,
+  Paints, Preview, Rules, RunMinutes, SlotMinutes, Span, Summary, SummaryError, Violation, Week,
 }
 
 const rules = Rules { slot_minutes: 30, paints: [Paint { name: "warm", min_minutes: 60 }] }
@@ -73,6 +74,52 @@ fn read_from(painter: Painter, week: Week) {
   for cell in painter.preview_fill().adjusted { _ = week.get(cell) }
 }
 
+// These three build each public value from unknown ones, with just the checks that README.md lists.
+fn unknown_rules(a: Int, b: Int, names: [Text]) -> Rules? {
+  min_minutes = try RunMinutes.of(a)
+  (start, end) = (try Minute.of(a), try Minute.of(b))
+  if start == end or start >= 1440 { return none }
+
+  at_midnight = Rules {
+    slot_minutes: try SlotMinutes.of(a),
+    paints: try Paints.of(names.map(name => Paint { name, min_minutes })),
+    blocked: [BlockedTime { days: Day.all, start, end }],
+    max_daily_changes: try Size.of(b),
+  }
+
+  moved = try at_midnight.with_day_start(b)
+  slot_minutes = try SlotMinutes.of(b)
+  if moved.day_start % slot_minutes != 0 { return none }
+
+  _ = Week.empty(slot_minutes, moved.day_start)
+  Rules { ..moved, slot_minutes }
+}
+
+fn unknown_summary(a: Int, b: Int, paint: Text) -> Summary? {
+  (start, end, day_start) = (try DayMinute.of(a), try DayMinute.of(b), try ClockMinute.of(a))
+  if start >= end { return none }
+
+  span = Span { start, end, paint }
+  _ = BlockedTime { days: [], start: 0, end: try Minute.of(span.end) }
+  if not span.is_in_day(day_start) { return none }
+
+  Summary { day_start, groups: [Group { days: Day.all, spans: [span] }] }
+}
+
+fn unknown_cell(edit painter: Painter, n: Int) -> Preview? {
+  _ = painter.week.cell_holding(CalendarTime { day: :monday, minute: try ClockMinute.of(n) })
+  cell = Cell { day: :monday, slot: try Size.of(n) }
+  if not painter.week.has(cell) { return none }
+
+  _ = painter.week.get(cell)
+  _ = painter.week.start_of(cell)
+  _ = painter.week.day(cell.day)[cell.slot]
+  _ = painter.rules.is_blocked(cell)
+  painter.press(cell)
+  painter.drag(cell)
+  Preview { week: painter.week, adjusted: [cell], violation: none }
+}
+
 fn main() {
   var painter = Painter.new(rules)
   painter.choose("warm")
@@ -96,12 +143,18 @@ fn main() {
   painter.cancel()
   _ = Painter.open(rules, painter.summary()).summary().lines()
   _ = Painter.open(rules, json.decode<Summary>(json.encode(painter.summary())))
+  _ = Painter.open(rules, Summary.from_json(json.encode(painter.summary())))
   _ = reopen(painter) catch SummaryError(error) { Console.print(day_of(error).short_name) }
   start_days_at(Clock.now().seconds(), painter)
 
   painter.press(rules.nearest_cell(0, Clock.now().seconds()))
   show_stroke(painter)
   read_every_cell(painter)
+
+  (a, b) = (Clock.now().seconds(), Clock.now().ms())
+  _ = unknown_rules(a, b, painter.summary().lines())
+  _ = unknown_summary(a, b, painter.brush.name)
+  _ = unknown_cell(edit painter, a)
 
   // Paints that are written out need no check, even if their minimums are unknown.
   min_minutes = painter.brush.min_minutes
