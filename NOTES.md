@@ -1,8 +1,7 @@
 # Notes
 
 ## Open questions
-- **Should a gap that's too short for the paint stop a whole fill?** It can't grow, since that would cover painted hours. So it stays empty and is listed as adjusted, and the rest is filled. Only `:refuse` refuses the fill.
-- **Is a span's place in the file worth what it costs two kinds of importer?** It takes a JSON reader that's written by hand. So a program that has recorded a saved type with a `Summary` in it has to confirm once, by `stet accept`, that it reads as before. And a claim that a summary's JSON reads back can now only be tested. The other way is for `json.decode` to accept the span and `open` to refuse it, with a new error case that would break every full match on `SummaryError`.
+- **Is it enough that a program from before the fill compiles unless it matches on every `Key`?** The fill added `:fill`, so a match with no `else` needs an arm for it. Taking the key out would break the programs that use it today, so it stays.
 
 ## What must always hold
 1. A blocked slot never changes, and nor does a blocked clock time, whenever the day starts.
@@ -19,6 +18,9 @@
 12. Changing when the day starts never moves my hours. If a saved week opens, every minute of the calendar week has the paint that I saved.
 13. Filling never changes an hour that I've already painted.
 14. Filling a second time with the same paint changes nothing.
+15. A program that used this package before the fill, or uses it today, still compiles, and the same saved weeks open with the same hours. The open question has the one exception.
+16. A cell that the painter gives me can be read from its week with no check of my own.
+17. If I'm told a range for a saved time, it's that saved day's own.
 
 ## Other rules
 - A summary's lines give spans in the grid's order, with 24:00 for an end at midnight. An error gives a span as its line would.
@@ -38,6 +40,7 @@
 - A gap that a fill joins to a run of the same paint is part of that run, however short the gap is.
 - A summary lists days from Monday, whatever `first_day` is. Empty days are a group with no spans, which its lines leave out. A group with no days is ignored.
 - A summary that's expanded may leave days out, and overlap spans of one paint. It's refused if a day is in two groups, two paints overlap, or a span starts or ends inside a slot. `open` reports an unknown paint first, and then a day start that's inside a slot, before any of those.
-- If several saved times are outside their day, the first span's is named, and its `start` before its `end`. But a time that no day could hold, below 0 or from 2880 on, is named before any of those.
+- Of several unknown paints, `open` names the one on the earliest day from Monday, and then the first in the file.
+- `from_json` reports broken JSON or a bad day start before any span, since the day's range depends on them. It reports a bad span before a misspelled day or a missing paint, and refuses one even in a group with no days.
 - The demo takes an optional day start as HH:MM, and labels its hours by the clock. It refuses a bad one, or any further argument, with a message and exit code 2.
 - In the demo, only the left button paints, and only if it's pressed on the grid.

@@ -24,7 +24,7 @@ fn main() {
   _ = painter.copy_day(:monday, [:sunday]) catch violation { Console.print("Refused: {violation}") }
 
   saved = json.encode(painter.summary())
-  reopened = Painter.open(rules, json.decode<Summary>(saved))
+  reopened = Painter.open(rules, Summary.from_json(saved))
   for line in reopened.summary().lines() { Console.print(line) }
 }
 ```
@@ -61,7 +61,7 @@ Cells, strokes, keys, copies, a summary's groups and `:too_many_changes` use gri
 ## Calls
 | Call | What it does |
 |-|-|
-| `Painter.new(rules)`, `Painter.open(rules, summary)` | Starts with an empty week, or a saved one. If that was saved with another day start, each paint keeps its calendar day and clock time. `open` fails if it has an unknown paint, doesn't fit the slots or breaks a limit by the new grid days. If its own day start is inside a slot, the error's `misfit_day_start()` returns that. Use it, and not `expand`, for a summary from outside, since it checks the names before they're copied into slots. |
+| `Painter.new(rules)`, `Painter.open(rules, summary)` | Starts with an empty week, or a saved one. If that was saved with another day start, each paint keeps its calendar day and clock time. `open` fails if it has an unknown paint, doesn't fit the slots or breaks a limit by the new grid days. An unknown paint is reported first. If its own day start is inside a slot, the error's `misfit_day_start()` returns that. Use it, and not `expand`, for a summary from outside, since it checks the names before they're copied into slots. |
 | `choose(name)` | Chooses the paint. It starts as the first. |
 | `press(cell)` | Starts a stroke. It erases if that cell has the chosen paint, and otherwise paints. |
 | `drag(cell)` | Moves the cursor, which is the stroke's far corner. |
@@ -74,12 +74,13 @@ Cells, strokes, keys, copies, a summary's groups and `:too_many_changes` use gri
 | `week.get(cell)`, `week.day(day)`, `week.changes_on(day)` | Reads `painter.week`, or a preview's. A slot is a paint's name, or none. |
 | `week.cell_holding(time)`, `week.start_of(cell)` | Finds the cell that holds a `CalendarTime { day, minute }`, or the one at which a cell begins. |
 | `summary()` | Returns the `day_start`, and `groups` of matching `days`, each with its `spans` of minutes. It can be saved as JSON. Its `lines()` are for people, and `expand(slot_minutes)` returns the week, with that day start. |
+| `Summary.from_json(text)` | Reads a saved summary, or fails with a `json.Error` that says where it's wrong and why. |
 | `rules.columns()`, `rules.is_blocked(cell)`, `rules.nearest_cell(column, row)` | Helps to draw the grid, and to find the cell for a pointer, even one that has left it. |
 
 `release`, `copy_day`, `fill` and `press_key` return the cells that were adjusted, or fail with a `Violation` that can be shown to the user. Passing a cell whose slot is past the day's end is a bug in the caller, and panics. A Painter is an ordinary value, so for undo, keep a copy from before the edit, and call its `cancel()` in case a stroke was under way.
 
 ## The saved form
-This is the bar's week.
+JSON is the only saved form. Write it with `json.encode(summary)`, and read it with `Summary.from_json`. This is the bar's week.
 ```json
 {"day_start":360,"groups":[
   {"days":["monday","tuesday","wednesday","thursday","friday","saturday"],
@@ -88,17 +89,32 @@ This is the bar's week.
 ```
 - `day_start` is in minutes from midnight, from 0 to 1439. It's left out if it's 0.
 - A span's paint lasts from `start` up to `end`, on each of its group's `days`. Both are minutes from the midnight that begins that calendar day, so don't add `day_start` to them. From 1440 on, they're on the next calendar day, which after Sunday is Monday. So Saturday's 1560 is Sunday 02:00.
-- Each span is within `day_start` to `day_start + 1440`. `json.decode` fails with its place in the file if one isn't, as in `"groups[0].spans[1].end": must be 0 to 1440`. It also fails if the day start is out of range. Building such a `Summary` by hand panics, so change one with `Summary { ..saved, groups }`, which keeps its day start.
-- A summary's JSON reader is written by hand. So a claim of yours that its JSON reads back has to be a `tested claim`. If you recorded a saved type that holds a `Summary` before that change, `stet check` asks you to confirm once that it's read the same, which it is.
+- Each span is within `day_start` to `day_start + 1440`, and ends after it starts. Building a `Summary` that breaks this panics, so change one with `Summary { ..saved, groups }`, which keeps its day start.
+- `from_json` names the first bad span in the file, and its `start` before its `end`. A time outside its day is told that day's range, as in `"groups[0].spans[1].end": must be 0 to 1440`. A span that's within its day can be told `"groups[0].spans[0]": must end after it starts`.
+- A summary can also go inside your own JSON: as a field, flattened, or as a case with or without a tag. `json.decode` refuses the same summaries as `from_json`, but its reasons are vaguer.
+- If you've recorded a saved type that holds a `Summary`, `stet check` may ask you to confirm once after an update that it's read the same, which it is.
 
 ## If your program mustn't panic
-A program that says `must not panic` has three more things to check, since each could be out of range.
-- To change `slot_minutes` on rules whose day start you don't know, first check that `rules.day_start % slot_minutes == 0`.
-- To build a `Summary` from spans that you don't know, first check `span.is_in_day(day_start)` for each.
-- To use an unknown span's `start` or `end` as a `Minute`, convert it with `Minute.of`, since it may be past 1440.
+A program that says `must not panic` needs no check for values that it writes out, as the example does. Nor does it need one to read a painter's own cells from its week or a preview's. Those are the cursor, a stroke's first cell, its block, adjusted cells, and what `painter.rules.nearest_cell` and `week.cell_holding` return.
+
+These are all the checks that it needs, for values that it doesn't know.
+
+| To | Check first |
+|-|-|
+| Use a number as a slot size, a paint's minimum, or a blocked time's `start` or `end` | `SlotMinutes.of(n)`, `RunMinutes.of(n)` or `Minute.of(n)` |
+| Use a number as a `CalendarTime`'s minute or the day start of a summary or a week, or as a span's `start` or `end` | `ClockMinute.of(n)` or `DayMinute.of(n)` |
+| Use a number as a slot, the limit on changes, or the days for `Day.plus` | `Size.of(n)` |
+| Use one kind of minute as a narrower one, such as a span's `end`, which may be past 1440, as a `Minute` | `Minute.of(n)` or `ClockMinute.of(n)` |
+| Use a list as the rules' paints | `Paints.of(list)` |
+| Set the rules' day start | `rules.with_day_start(n)` |
+| Change the rules' `slot_minutes`, or give `Week.empty` a day start | `day_start % slot_minutes == 0` |
+| Build a `BlockedTime` | `start != end and start < 1440` |
+| Build a `Span` | `start < end` |
+| Build a `Summary`, or change its day start | `span.is_in_day(day_start)`, for each span |
+| Use any other cell in `press`, `drag`, `get`, `start_of` or `is_blocked`, as an index of `week.day(day)`, or in a `Preview` that you build. That includes one from another painter, or one that was stored or passed apart from its own | `week.has(cell)` |
 
 ## What's proved
-These hold with any rules, and after any calls. They don't cover writing a summary as JSON or reading it back, which is only tested.
+These hold with any rules, and after any calls.
 - A painter has the rules that `new` or `open` was given, and no call changes them. No call or preview changes a blocked slot. Whenever the day starts, a slot is blocked exactly when it holds a blocked calendar day and minute.
 - If a summary opens, each minute of the calendar week has just the paint that its spans give it. So opening a painter's summary never moves its hours, whatever the two day starts and slot sizes.
 - `cell_holding` finds the cell that holds a time, and `start_of` the time at which a cell begins. `with_day_start` accepts exactly the valid day starts.
@@ -115,6 +131,8 @@ These hold with any rules, and after any calls. They don't cover writing a summa
 - Each key moves the cursor, or makes the edit, that it stands for. A stroke that's made with keys ends just like one that's dragged between the same cells, and `:cancel` leaves nothing of it.
 - A `Violation` names a real fault: a run that's too short and when it starts, a grid day that's over the limit, or a paint that the rules don't have. A refused edit fails with the violation that its preview showed.
 - A `SummaryError` names a real fault too: a day that's in two groups, a span that starts or ends inside a slot or overlaps another paint, or a day start that's inside a slot.
+- If a group that has days has an unknown paint, `open` fails with an unknown paint, whatever else is wrong.
+- A summary's JSON reads back as the same summary. `from_json` accepts just the files that `json.decode` does, and reads them the same.
 - A summary expands back to exactly the painted week. Each day is in one group, and two days share a group exactly when they match. A group's spans are in order, and no two of them could be one.
 - Every call ends. None panics unless it runs out of memory, or is given a cell past the day's end or an invalid value, such as `Rules` with no paint or a slot size that doesn't divide the day. A program that imports the package can say `must not panic`, as the one in test/importer.sh does.
 
@@ -122,7 +140,9 @@ Minimum lengths and the limit on changes are checked on every edit, and when a w
 
 ## What's only tested
 - Which side a sliver grows on, and that it stops as soon as it's long enough. It's also only tested that, with `:grow` or `:drop`, nothing but blocked paint gets a stroke refused over a sliver.
-- A summary's JSON: what's written, that it reads back the same, and the place that's given for a span outside its day.
+- A summary's JSON: what's written, which span is named when it's refused and why, and that it reads back from inside your own JSON.
+- Which of several unknown paints is named.
+- That the checks above are enough for a program that mustn't panic. test/importer.sh makes each of them, and test/readme.sh releases the example.
 - What a summary's lines say, the order of its groups, and the wording of errors, including the clock times in them.
 - Speed. test/largest.stet tries a slot for every minute, where an optimized build previews a stroke over the whole week in a millisecond or two. Opening a summary takes time for each slot of each span, even where they overlap, so limit the size of one from outside. With one-minute slots, a megabyte of repeated spans takes about 4 seconds.
 - That `open` refuses a long, unknown name without filling memory.
