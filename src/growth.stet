@@ -121,6 +121,7 @@ proof fn growing_settles(
     }
   }
 
+  // A run that had already grown is still long enough.
   prove every other: Run {
     if runs.is_long_enough(so_far, other, paint) { runs.is_long_enough(after, other, paint) }
   }
