@@ -90,7 +90,7 @@ JSON is the only saved form. Write it with `json.encode(summary)`, and read it w
 - `day_start` is in minutes from midnight, from 0 to 1439. It's left out if it's 0.
 - A span's paint lasts from `start` up to `end`, on each of its group's `days`. Both are minutes from the midnight that begins that calendar day, so don't add `day_start` to them. From 1440 on, they're on the next calendar day, which after Sunday is Monday. So Saturday's 1560 is Sunday 02:00.
 - Each span is within `day_start` to `day_start + 1440`, and ends after it starts. Building a `Summary` that breaks this panics, so change one with `Summary { ..saved, groups }`, which keeps its day start.
-- `from_json` names the first bad span in the file, and its `start` before its `end`. A time outside its day is told that day's range, as in `"groups[0].spans[1].end": must be 0 to 1440`. A span that's within its day can be told `"groups[0].spans[0]": must end after it starts`.
+- `from_json` names the first bad span in the file, and its `start` before its `end`. A time outside its day is told that day's range, as in `"groups[0].spans[1].end": must be 0 to 1440`. A span that's within its day, but backward or empty, is told `"groups[0].spans[0]": must end after it starts`.
 - A summary can also go inside your own JSON: as a field, flattened, or as a case with or without a tag. `json.decode` refuses the same summaries as `from_json`, but its reasons are vaguer.
 - If you've recorded a saved type that holds a `Summary`, `stet check` may ask you to confirm once after an update that it's read the same, which it is.
 
