@@ -1,38 +1,27 @@
 import tasks
+import ../test/helpers { at, draw, four_slots, open, two_slot_runs }
 import ./limits { BlockedTime }
 import ./pictures { picture_of, week_of }
 import ./spans { Span }
 
-const four_slots = Rules { slot_minutes: 360, paints: [Paint { name: "a" }, Paint { name: "b" }] }
-
-fn open(rules: Rules, picture: Str) -> Painter { Painter.open(rules, Summary.of(week_of(picture))) }
-
-fn at(day: Day, slot: Size) -> Cell { Cell { day, slot } }
-
-fn Painter.draw(edit self, first: Cell, last: Cell) {
-  @press(first)
-  @drag(last)
-  _ = @release()
-}
-
 test "a stroke paints the block between its ends, whichever way it goes" {
   (first, last) = each((at(:tuesday, 1), at(:thursday, 2)), (at(:thursday, 1), at(:tuesday, 2)))
   var painter = Painter.new(four_slots)
-  if each(true, false) { painter.draw(first, last) } else { painter.draw(last, first) }
+  if each(true, false) { draw(edit painter, first, last) } else { draw(edit painter, last, first) }
   expect picture_of(painter.week) == ".... .aa. .aa. .aa. .... .... ...."
   expect painter.summary().lines() == ["Tue-Thu: 06:00-18:00 a"]
 }
 
 test "a stroke that starts on the chosen paint erases every paint" {
   var painter = open(four_slots, "aa.b")
-  painter.draw(at(:monday, 1), at(:monday, 3))
+  draw(edit painter, at(:monday, 1), at(:monday, 3))
   expect painter.week == week_of("a...")
 }
 
 test "a stroke that starts on another paint covers it" {
   var painter = open(four_slots, "aa.b")
   painter.choose("b")
-  painter.draw(at(:monday, 1), at(:monday, 3))
+  draw(edit painter, at(:monday, 1), at(:monday, 3))
   expect painter.week == week_of("abbb")
   expect painter.choose("c") fails :unknown_paint("c")
 }
@@ -61,16 +50,16 @@ test "a canceled stroke leaves nothing" {
 
 test "a grid that starts on Sunday has Monday between Sunday and Tuesday" {
   var painter = Painter.new(Rules { ..four_slots, first_day: :sunday })
-  painter.draw(at(:sunday, 0), at(:tuesday, 0))
+  draw(edit painter, at(:sunday, 0), at(:tuesday, 0))
   expect picture_of(painter.week) == "a... a... .... .... .... .... a..."
 }
 
 test "a stroke passes over blocked slots, whether they're painted or empty" {
   blocked = BlockedTime { days: [:monday], start: 360, end: 1080 }
   var painter = open(Rules { ..four_slots, blocked: [blocked] }, ".b..")
-  painter.draw(at(:monday, 1), at(:monday, 3))
+  draw(edit painter, at(:monday, 1), at(:monday, 3))
   expect painter.week == week_of(".b.a")
-  painter.draw(at(:monday, 3), at(:monday, 0))
+  draw(edit painter, at(:monday, 3), at(:monday, 0))
   expect painter.week == week_of(".b..")
 }
 
@@ -150,8 +139,6 @@ test "a copy that breaks a rule on one day changes no day" {
   expect painter.copy_day(:monday, [:tuesday, :thursday]) fails :too_many_changes(:thursday, 2)
   expect painter.week == week_of(".a.. .... ...b")
 }
-
-const two_slot_runs = Rules { ..four_slots, paints: [Paint { name: "a", min_minutes: 720 }] }
 
 test "the part of an overnight run that's too short to copy is dropped or refused" {
   var painter = open(two_slot_runs, "aa.a a...")

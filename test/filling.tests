@@ -1,19 +1,16 @@
 // Filling the rest of a thermostat's week.
 
 import weekpaint { Cell, Day, Paint, Painter, Rules }
+import ./helpers { at, draw }
 
 const thermostat = Rules {
   slot_minutes: 30,
   paints: [Paint { name: "warm" }, Paint { name: "eco" }],
 }
 
-fn at(day: Day, slot: Size) -> Cell { Cell { day, slot } }
-
-fn draw(edit painter: Painter, paint: Str, first: Cell, last: Cell) {
+fn draw_with(edit painter: Painter, paint: Str, first: Cell, last: Cell) {
   painter.choose(paint)
-  painter.press(first)
-  painter.drag(last)
-  _ = painter.release()
+  draw(edit painter, first, last)
 }
 
 fn fill(edit painter: Painter, paint: Str) {
@@ -23,8 +20,8 @@ fn fill(edit painter: Painter, paint: Str) {
 
 fn warm_weekdays() -> Painter {
   var painter = Painter.new(thermostat)
-  draw(edit painter, "warm", at(:monday, 13), at(:friday, 16))
-  draw(edit painter, "warm", at(:monday, 34), at(:friday, 44))
+  draw_with(edit painter, "warm", at(:monday, 13), at(:friday, 16))
+  draw_with(edit painter, "warm", at(:monday, 34), at(:friday, 44))
   painter
 }
 
@@ -54,7 +51,7 @@ test "the fill key gives the same week" {
 test "time that's erased after a fill is empty until the next one" {
   var painter = warm_weekdays()
   fill(edit painter, "eco")
-  draw(edit painter, "eco", at(:saturday, 20), at(:saturday, 23))
+  draw_with(edit painter, "eco", at(:saturday, 20), at(:saturday, 23))
   expect painter.summary().lines()
     == [filled_weekdays, "Sat: 00:00-10:00 eco, 12:00-24:00 eco", "Sun: 00:00-24:00 eco"]
 
@@ -76,8 +73,8 @@ test "a fill of a full week succeeds, and changes nothing" {
 
 test "a fill joins the runs that already have its paint" {
   var painter = Painter.new(thermostat)
-  draw(edit painter, "eco", at(:monday, 18), at(:monday, 23))
-  draw(edit painter, "warm", at(:monday, 28), at(:monday, 31))
+  draw_with(edit painter, "eco", at(:monday, 18), at(:monday, 23))
+  draw_with(edit painter, "warm", at(:monday, 28), at(:monday, 31))
   fill(edit painter, "eco")
   expect painter.summary().lines()
     == ["Mon: 00:00-14:00 eco, 14:00-16:00 warm, 16:00-24:00 eco", "Tue-Sun: 00:00-24:00 eco"]
@@ -85,7 +82,7 @@ test "a fill joins the runs that already have its paint" {
 
 test "a fill goes from day start to day start" {
   var painter = Painter.new(Rules { ..thermostat, day_start: 6 * 60 })
-  draw(edit painter, "warm", at(:friday, 24), at(:friday, 39))
+  draw_with(edit painter, "warm", at(:friday, 24), at(:friday, 39))
   fill(edit painter, "eco")
   expect painter.summary().lines() == [
     "Mon-Thu, Sat-Sun: 06:00-06:00 eco",

@@ -4,19 +4,12 @@ import json
 import weekpaint {
   BlockedTime, CalendarTime, Cell, Day, Key, Paint, Painter, Rules, Summary, SummaryError,
 }
+import ./helpers { at, draw }
 
 const from_six = Rules {
   slot_minutes: 30,
   paints: [Paint { name: "open", min_minutes: 60 }],
   day_start: 6 * 60,
-}
-
-fn at(day: Day, slot: Size) -> Cell { Cell { day, slot } }
-
-fn draw(edit painter: Painter, first: Cell, last: Cell) {
-  painter.press(first)
-  painter.drag(last)
-  _ = painter.release()
 }
 
 fn drawn(rules: Rules, first: Cell, last: Cell) -> Painter {

@@ -1,0 +1,25 @@
+// What the tests in this folder share. They use the package as an importer does, and each file has
+// one subject. A module's own functions are tested beside it, in src/.
+
+import weekpaint { Cell, Day, Paint, Painter, Rules, Summary }
+import ../src/pictures { week_of }
+
+// A day is four letters of a picture.
+pub const four_slots = Rules {
+  slot_minutes: 360,
+  paints: [Paint { name: "a" }, Paint { name: "b" }],
+}
+
+pub const two_slot_runs = Rules { ..four_slots, paints: [Paint { name: "a", min_minutes: 720 }] }
+
+pub fn open(rules: Rules, picture: Str) -> Painter {
+  Painter.open(rules, Summary.of(week_of(picture)))
+}
+
+pub fn at(day: Day, slot: Size) -> Cell { Cell { day, slot } }
+
+pub fn draw(edit painter: Painter, first: Cell, last: Cell) {
+  painter.press(first)
+  painter.drag(last)
+  _ = painter.release()
+}
