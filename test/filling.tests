@@ -1,7 +1,8 @@
-// Filling the rest of a thermostat's week.
+// Filling the rest of a week.
 
-import weekpaint { Cell, Day, Paint, Painter, Rules }
-import ./helpers { at, draw }
+import weekpaint { BlockedTime, Cell, Paint, Painter, Rules }
+import ../src/pictures { picture_of, week_of }
+import ./helpers { at, draw, four_slots, open, two_slot_runs }
 
 const thermostat = Rules {
   slot_minutes: 30,
@@ -103,4 +104,44 @@ test "a fill during a stroke is kept at once, and the stroke goes on" {
   _ = painter.release()
   expect painter.summary().lines()
     == ["Mon: 00:00-06:00 eco, 06:00-08:00 warm, 08:00-24:00 eco", "Tue-Sun: 00:00-24:00 eco"]
+}
+
+test "a fill passes over blocked slots, whether they're painted or empty" {
+  blocked = BlockedTime { days: [:monday], start: 360, end: 1080 }
+  var painter = open(Rules { ..four_slots, blocked: [blocked] }, ".b..")
+  expect painter.fill().is_empty()
+  expect picture_of(painter.week) == "ab.a aaaa aaaa aaaa aaaa aaaa aaaa"
+}
+
+const long_and_short = Rules {
+  ..four_slots,
+  paints: [two_slot_runs.paints[0], Paint { name: "b" }],
+}
+
+test "a gap that's too short to fill stays empty, and doesn't grow over other paint" {
+  var painter = open(Rules { ..long_and_short, slivers: each(:grow, :drop) }, "b.b. .baa .b..")
+  for _ in 0..2 {
+    expect painter.fill() == [at(:monday, 1)]
+    expect picture_of(painter.week) == "b.ba abaa abaa aaaa aaaa aaaa aaaa"
+  }
+}
+
+test "a fill that would make a sliver is refused if the rules say to" {
+  var painter = open(Rules { ..long_and_short, slivers: :refuse }, "b.b.")
+  expect painter.fill() fails :too_short(_, :monday, 360)
+  expect painter.week == week_of("b.b.")
+}
+
+test "a gap across the week's end is filled as one run" {
+  var painter = open(long_and_short, ".bbb bbbb bbbb bbbb bbbb bbbb bbb.")
+  expect painter.fill().is_empty()
+  expect picture_of(painter.week) == "abbb bbbb bbbb bbbb bbbb bbbb bbba"
+}
+
+test "a fill that makes too many changes on one day fills no day" {
+  blocked = BlockedTime { days: [:tuesday], start: 720, end: 1080 }
+  var painter = open(Rules { ..four_slots, blocked: [blocked], max_daily_changes: 2 }, ".... .b..")
+  expect painter.preview_fill().violation == :too_many_changes(:tuesday, 2)
+  expect painter.fill() fails :too_many_changes(:tuesday, 2)
+  expect painter.week == week_of(".... .b..")
 }

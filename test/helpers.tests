@@ -1,7 +1,7 @@
 // What the tests in this folder share. They use the package as an importer does, and each file has
 // one subject. A module's own functions are tested beside it, in src/.
 
-import weekpaint { Cell, Day, Paint, Painter, Rules, Summary }
+import weekpaint { Cell, Day, Key, Paint, Painter, Rules, Summary }
 import ../src/pictures { week_of }
 
 // A day is four letters of a picture.
@@ -22,4 +22,8 @@ pub fn draw(edit painter: Painter, first: Cell, last: Cell) {
   painter.press(first)
   painter.drag(last)
   _ = painter.release()
+}
+
+pub fn type_keys(edit painter: Painter, keys: [Key]) {
+  for key in keys { _ = painter.press_key(key) }
 }

@@ -1,8 +1,8 @@
-import ./limits { BlockedTime, Slivers }
-import ./painters { Painter }
-import ./pictures { picture_of, week_of }
-import ./summaries { Summary }
-import ./weeks { Cell, Day }
+// What becomes of the runs that a stroke leaves too short.
+
+import weekpaint { BlockedTime, Day, Paint, Painter, Rules, Slivers }
+import ../src/pictures { picture_of, week_of }
+import ./helpers { at, open }
 
 // A day has eight slots. A run of "a" takes three, and one of "b" takes two.
 const plain = Rules {
@@ -11,8 +11,8 @@ const plain = Rules {
 }
 
 fn pressed(rules: Rules, picture: Str, day: Day, slot: Size) -> Painter {
-  var painter = Painter.open(rules, Summary.of(week_of(picture)))
-  painter.press(Cell { day, slot })
+  var painter = open(rules, picture)
+  painter.press(at(day, slot))
   painter
 }
 
@@ -40,35 +40,35 @@ test click {
 
 test "a sliver grows across the week's end, and the cells that it takes are reported" {
   var painter = pressed(plain, "........", :sunday, 7)
-  expect painter.release() == [Cell { day: :monday, slot: 0 }, Cell { day: :monday, slot: 1 }]
+  expect painter.release() == [at(:monday, 0), at(:monday, 1)]
   expect painter.week == week_of("aa...... ........ ........ ........ ........ ........ .......a")
 }
 
 test "cutting a run at midnight erases what's left on the day before" {
   var painter = pressed(plain, "......aa aaaa....", :tuesday, 0)
-  expect painter.release() == [Cell { day: :monday, slot: 6 }, Cell { day: :monday, slot: 7 }]
+  expect painter.release() == [at(:monday, 6), at(:monday, 7)]
   expect painter.week == week_of("........ .aaa....")
 }
 
 test "a stroke that shrinks restores what its slivers took" {
   var painter = pressed(plain, "aaa..bb.", :monday, 3)
-  painter.drag(Cell { day: :monday, slot: 5 })
+  painter.drag(at(:monday, 5))
   expect painter.preview().week == week_of("aaaaaa..")
-  painter.drag(Cell { day: :monday, slot: 4 })
+  painter.drag(at(:monday, 4))
   expect painter.preview().week == week_of("aaaaabb.")
 }
 
 test "a cell that a stroke leaves can still be adjusted for the sliver that's left" {
   var painting = pressed(plain, "........", :monday, 2)
-  painting.drag(Cell { day: :monday, slot: 6 })
-  painting.drag(Cell { day: :monday, slot: 3 })
-  expect painting.release() == [Cell { day: :monday, slot: 4 }]
+  painting.drag(at(:monday, 6))
+  painting.drag(at(:monday, 3))
+  expect painting.release() == [at(:monday, 4)]
   expect painting.week == week_of("..aaa...")
 
   var erasing = pressed(plain, "aaaa....", :monday, 0)
-  erasing.drag(Cell { day: :monday, slot: 3 })
-  erasing.drag(Cell { day: :monday, slot: 2 })
-  expect erasing.release() == [Cell { day: :monday, slot: 3 }]
+  erasing.drag(at(:monday, 3))
+  erasing.drag(at(:monday, 2))
+  expect erasing.release() == [at(:monday, 3)]
   expect erasing.week == week_of("........")
 }
 
@@ -89,7 +89,7 @@ test "a sliver grows away from a blocked slot, and is dropped if it has no room"
 
   hemmed_in = pressed(blocking([1, 4]), "..bb....", :monday, 3).preview()
   expect hemmed_in.week == week_of("..bb....") and hemmed_in.violation is none
-  expect hemmed_in.adjusted == [Cell { day: :monday, slot: 3 }]
+  expect hemmed_in.adjusted == [at(:monday, 3)]
 }
 
 test "blocked paint counts toward a run, and can't be left as a sliver" {
@@ -103,15 +103,15 @@ test "blocked paint counts toward a run, and can't be left as a sliver" {
 test "a stroke that's over the daily limit isn't trimmed, and leaves other days alone" {
   rules = Rules { ..plain, slivers: each(Slivers.all), max_daily_changes: 2 }
   var painter = pressed(rules, "bb...... ........ ........ ..aaa...", :monday, 4)
-  painter.drag(Cell { day: :monday, slot: 6 })
+  painter.drag(at(:monday, 6))
   preview = painter.preview()
   expect preview.week == week_of("bb..aaa. ........ ........ ..aaa...")
   expect preview.adjusted.is_empty() and preview.violation == :too_many_changes(:monday, 2)
 }
 
 test "a click reaches through the paint that it grows to the run that it cuts, and no further" {
-  var painter = Painter.open(plain, Summary.of(week_of("aaaaabb. aaa.....")))
+  var painter = open(plain, "aaaaabb. aaa.....")
   painter.choose("b")
-  painter.press(Cell { day: :monday, slot: 1 })
+  painter.press(at(:monday, 1))
   expect painter.preview().week == week_of(".bb..bb. aaa.....")
 }
