@@ -2,12 +2,7 @@
 
 import weekpaint { BlockedTime, Cell, Paint, Painter, Rules }
 import ../src/pictures { picture_of, week_of }
-import ./helpers { at, draw, four_slots, open, two_slot_runs }
-
-const thermostat = Rules {
-  slot_minutes: 30,
-  paints: [Paint { name: "warm" }, Paint { name: "eco" }],
-}
+import ./helpers { at, draw, four_slots, open, thermostat, two_slot_runs }
 
 fn draw_with(edit painter: Painter, paint: Str, first: Cell, last: Cell) {
   painter.choose(paint)

@@ -1,6 +1,7 @@
 // What the tests in this folder share. They use the package as an importer does, and each file has
 // one subject. A module's own functions are tested beside it, in src/.
 
+import json
 import weekpaint { Cell, Day, Key, Paint, Painter, Rules, Summary }
 import ../src/pictures { week_of }
 
@@ -11,6 +12,11 @@ pub const four_slots = Rules {
 }
 
 pub const two_slot_runs = Rules { ..four_slots, paints: [Paint { name: "a", min_minutes: 720 }] }
+
+pub const thermostat = Rules {
+  slot_minutes: 30,
+  paints: [Paint { name: "warm" }, Paint { name: "eco" }],
+}
 
 pub fn open(rules: Rules, picture: Str) -> Painter {
   Painter.open(rules, Summary.of(week_of(picture)))
@@ -26,4 +32,13 @@ pub fn draw(edit painter: Painter, first: Cell, last: Cell) {
 
 pub fn type_keys(edit painter: Painter, keys: [Key]) {
   for key in keys { _ = painter.press_key(key) }
+}
+
+pub fn through_json(painter: Painter) -> Summary {
+  json.decode<Summary>(json.encode(painter.summary()))
+}
+
+// Returns the week's lines, or the reason that it doesn't open.
+pub fn opened(rules: Rules, saved: Summary) -> Text {
+  Painter.open(rules, saved).summary().lines().join("; ") catch error { "{error}" }
 }

@@ -4,7 +4,7 @@ import json
 import weekpaint {
   BlockedTime, CalendarTime, Cell, Day, Key, Paint, Painter, Rules, Summary, SummaryError,
 }
-import ./helpers { at, draw }
+import ./helpers { at, draw, opened, through_json }
 
 const from_six = Rules {
   slot_minutes: 30,
@@ -19,10 +19,6 @@ fn drawn(rules: Rules, first: Cell, last: Cell) -> Painter {
 }
 
 fn bar() -> Painter { drawn(from_six, at(:monday, 24), at(:saturday, 39)) }
-
-fn reopened(painter: Painter, rules: Rules) -> Painter {
-  Painter.open(rules, json.decode<Summary>(json.encode(painter.summary())))
-}
 
 test "a bar's week takes one stroke and one line" {
   expect bar().summary().lines() == ["Mon-Sat: 18:00-02:00 open"]
@@ -74,12 +70,8 @@ test "a saved week's changes are counted by the new grid days" {
   var painter = drawn(rules, at(:friday, 24), at(:friday, 35))
   draw(edit painter, at(:saturday, 8), at(:saturday, 19))
   expect painter.summary().lines() == ["Fri: 18:00-24:00 open", "Sat: 10:00-16:00 open"]
-  expect refusal(painter, Rules { ..rules, day_start: 0 }) == "Sat would have more than 2 changes"
-}
-
-fn refusal(painter: Painter, rules: Rules) -> Text {
-  _ = reopened(painter, rules) catch error { return "{error}" }
-  "none"
+  expect opened(Rules { ..rules, day_start: 0 }, through_json(painter))
+    == "Sat would have more than 2 changes"
 }
 
 test "a blocked time stays on its calendar day" {
@@ -117,7 +109,7 @@ const saved_at_midnight =
     + `{"days":["sunday"],"spans":[{"start":0,"end":120,"paint":"open"}]}]}`
 
 test "a saved week keeps its hours under another day start" {
-  at_midnight = reopened(bar(), Rules { ..from_six, day_start: 0 }).summary()
+  at_midnight = Painter.open(Rules { ..from_six, day_start: 0 }, through_json(bar())).summary()
   expect at_midnight.lines() == [
     "Mon: 18:00-24:00 open",
     "Tue-Sat: 00:00-02:00 open, 18:00-24:00 open",
@@ -142,6 +134,6 @@ test "a week that's painted all over goes from day start to day start" {
 test "a week doesn't open if its day start is inside a new slot" {
   painter = Painter.new(Rules { ..from_six, day_start: 390 })
   hourly = Rules { ..from_six, slot_minutes: 60, day_start: each(0, 360) }
-  expect refusal(painter, hourly) == "the saved day start, 06:30, is inside a slot"
+  expect opened(hourly, through_json(painter)) == "the saved day start, 06:30, is inside a slot"
   expect Painter.open(hourly, painter.summary()) fails SummaryError.misfit(_, _)
 }

@@ -1,7 +1,7 @@
-// What someone is told about a saved week that can't be read or opened.
+// What someone is told about a saved week that can't be read.
 
 import json
-import weekpaint { ClockMinute, Day, Group, Paint, Painter, Rules, Span, Summary }
+import weekpaint { ClockMinute, Summary }
 
 fn reason(saved: Str) -> Text {
   _ = Summary.from_json(saved) catch error { return "{error}" }
@@ -154,74 +154,5 @@ test "json.decode refuses the same weeks, and gives no range but the saved day's
   expect (error is none) == week.faults().is_empty()
   if error is some(told) {
     expect "{told.reason}" == week.range() or not "{told.reason}".contains(" to ")
-  }
-}
-
-const warm_and_eco = Rules {
-  slot_minutes: 30,
-  paints: [Paint { name: "warm" }, Paint { name: "eco" }],
-}
-
-// Returns the week's lines, or the reason that it doesn't open.
-fn opened(saved: Summary) -> Text {
-  Painter.open(warm_and_eco, saved).summary().lines().join("; ") catch error { "{error}" }
-}
-
-const warm_morning = Group {
-  days: [:monday],
-  spans: [Span { start: 360, end: 480, paint: "warm" }],
-}
-
-fn noon(days: [Day], paint: Str) -> Group {
-  Group { days, spans: [Span { start: 600, end: 720, paint }] }
-}
-
-test "an unknown paint is reported before a repeated day, or a day start inside a slot" {
-  groups: List<Group> = [warm_morning, noon([:monday], "hot")]
-  expect opened(Summary { day_start: each(0, 15), groups: each(groups, groups.reversed()) })
-    == "there's no paint named hot"
-}
-
-test "a repeated day is reported if its paints are known" {
-  expect opened(Summary { groups: [warm_morning, noon([:monday], "eco")] })
-    == "Mon is in more than one group"
-}
-
-test "an unknown paint in a group with no days is ignored" {
-  expect opened(Summary { groups: [warm_morning, noon([], "hot")] }) == "Mon: 06:00-08:00 warm"
-}
-
-// There are few days, so that groups often share one.
-type SomeDay = monday | thursday | sunday
-type Days = List<SomeDay> where it.size <= 2
-type Name = warm | eco | hot | cold
-type Names = List<Name> where it.size <= 2
-type NamedGroups = List<(Days, Names)> where it.size <= 4
-
-test "the unknown paint that's named is on the earliest day, and then first in the file" (
-  groups: NamedGroups,
-  has_misfit_day_start: Bool,
-) {
-  saved = Summary {
-    day_start: if has_misfit_day_start { 15 } else { 0 },
-    groups: groups.map(((days, names)) => Group {
-      days: days.filter_map(day => Day.from_name(day.name)),
-      spans: names.map(name => Span { start: 600, end: 720, paint: name.name }),
-    }),
-  }
-
-  var unknown = List<(Int, Name)>()
-  for (days, names) in groups {
-    first_day = days.map(day => Int(day)).min() else continue
-    for name in names {
-      if name is not (:warm | :eco) { unknown.push((first_day, name)) }
-    }
-  }
-
-  // The sort is stable, so those of one day stay in the file's order.
-  if unknown.sorted_by(((day, _)) => day).first() is some((_, name)) {
-    expect opened(saved) == "there's no paint named {name.name}"
-  } else {
-    expect not opened(saved).contains("no paint")
   }
 }

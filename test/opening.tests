@@ -1,0 +1,121 @@
+// Opening a saved week under a painter's rules, and why one doesn't open.
+
+import tasks
+import weekpaint { Day, Group, Painter, Rules, Span, Summary, SummaryError, Violation, Week }
+import ./helpers { four_slots, open, opened, thermostat }
+
+test "a saved week has to fit the slots and keep the rules" {
+  expect open(four_slots, "c...") fails Violation.unknown_paint("c")
+  expect open(four_slots, "a.......") fails SummaryError.misfit(:monday, _)
+  expect open(four_slots, "a....... c.......") fails Violation.unknown_paint("c")
+}
+
+// Opening a week of one-minute slots takes about 1 MB.
+const small_memory = tasks.Limits { memory: 16 << 20 }
+
+test "a long name that no paint has is refused without filling memory" {
+  name = "x".repeat(50_000)
+  saved = Summary {
+    groups: [Group { days: Day.all, spans: [Span { start: 0, end: 1440, paint: name }] }],
+  }
+
+  rules = Rules { ..four_slots, slot_minutes: 1 }
+  expect tasks.isolated(
+    limits: small_memory,
+    () => Painter.open(rules, saved),
+  ) fails Violation.unknown_paint(name)
+}
+
+type Hour = Int where 0 <= it < 24
+type SavedPaint = a | b | unknown
+data SavedSpan { first: Hour, last: Hour, paint: SavedPaint }
+data SavedGroup { days: List<Day>, spans: List<SavedSpan> } where spans.size <= 4
+type SavedGroups = List<SavedGroup> where it.size <= 4
+
+fn summary_of(groups: [SavedGroup], unknown_name: Str) -> Summary {
+  Summary {
+    groups: groups.map(group => Group {
+      days: group.days,
+      spans: group.spans.map(span => Span {
+        start: min(span.first, span.last) * 60,
+        end: max(span.first, span.last) * 60 + 60,
+        paint: if span.paint is :unknown { unknown_name } else { span.paint.name },
+      }),
+    }),
+  }
+}
+
+fn opened_week(rules: Rules, saved: Summary) -> Week? {
+  Painter.open(rules, saved).week catch _ { none }
+}
+
+test "any saved week is opened or refused in little memory, however long its names" (
+  groups: SavedGroups,
+) {
+  rules = Rules { ..four_slots, slot_minutes: 1 }
+  saved = summary_of(groups, "x".repeat(100_000))
+  expect tasks.isolated(limits: small_memory, () => opened_week(rules, saved))
+    == opened_week(rules, summary_of(groups, "x"))
+}
+
+const warm_morning = Group {
+  days: [:monday],
+  spans: [Span { start: 360, end: 480, paint: "warm" }],
+}
+
+fn noon(days: [Day], paint: Str) -> Group {
+  Group { days, spans: [Span { start: 600, end: 720, paint }] }
+}
+
+test "an unknown paint is reported before a repeated day, or a day start inside a slot" {
+  groups: List<Group> = [warm_morning, noon([:monday], "hot")]
+  expect opened(thermostat, Summary {
+    day_start: each(0, 15),
+    groups: each(groups, groups.reversed()),
+  }) == "there's no paint named hot"
+}
+
+test "a repeated day is reported if its paints are known" {
+  expect opened(thermostat, Summary { groups: [warm_morning, noon([:monday], "eco")] })
+    == "Mon is in more than one group"
+}
+
+test "an unknown paint in a group with no days is ignored" {
+  expect opened(thermostat, Summary { groups: [warm_morning, noon([], "hot")] })
+    == "Mon: 06:00-08:00 warm"
+}
+
+// There are few days, so that groups often share one.
+type SomeDay = monday | thursday | sunday
+type Days = List<SomeDay> where it.size <= 2
+type Name = warm | eco | hot | cold
+type Names = List<Name> where it.size <= 2
+type NamedGroups = List<(Days, Names)> where it.size <= 4
+
+test "the unknown paint that's named is on the earliest day, and then first in the file" (
+  groups: NamedGroups,
+  has_misfit_day_start: Bool,
+) {
+  saved = Summary {
+    day_start: if has_misfit_day_start { 15 } else { 0 },
+    groups: groups.map(((days, names)) => Group {
+      days: days.filter_map(day => Day.from_name(day.name)),
+      spans: names.map(name => Span { start: 600, end: 720, paint: name.name }),
+    }),
+  }
+
+  var unknown = List<(Int, Name)>()
+  for (days, names) in groups {
+    first_day = days.map(day => Int(day)).min() else continue
+    for name in names {
+      if name is not (:warm | :eco) { unknown.push((first_day, name)) }
+    }
+  }
+
+  // The sort is stable, so those of one day stay in the file's order.
+  if unknown.sorted_by(((day, _)) => day).first() is some((_, name)) {
+    expect opened(thermostat, saved) == "there's no paint named {name.name}"
+  } else {
+    expect not opened(thermostat, saved).contains("no paint")
+  }
+}
