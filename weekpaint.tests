@@ -540,16 +540,14 @@ const keys_without_fill = Key.all.filter(key => key is not :fill)
 
 fn random_key(edit rng: random.Rng) -> Key { keys_without_fill[rng.below(keys_without_fill.size)] }
 
-fn check_long_session(
-  seed: Int,
+// Nothing is blocked at first, and the days start at midnight.
+fn random_setup(
+  edit rng: random.Rng,
   slots_per_day: SlotsPerDay,
   slivers: Slivers,
   limit: Limit?,
-  moves_day_start: Bool = false,
-  fills: Bool = false,
-) {
-  var rng = random.new(seed)
-  setup = Setup {
+) -> Setup {
+  Setup {
     slots_per_day,
     minimums: List.filled_by(
       1 + rng.below(4),
@@ -559,56 +557,61 @@ fn check_long_session(
     slivers,
     first_day: rng.below(7),
     blocked: [],
-    start_slots: if moves_day_start { rng.below(slots_per_day) } else { 0 },
+    start_slots: 0,
   }
+}
 
-  check_steps(setup, List.filled_by(120, _ => {
-    if moves_day_start and rng.below(8) == 0 {
-      :move_day_start(rng.below(slots_per_day))
-    } else if fills and rng.below(12) == 0 {
-      :call(if rng.below(2) == 0 { :fill } else { :press_key(:fill) })
-    } else {
-      random_step(edit rng, setup)
-    }
-  }))
+fn occasional_move(edit rng: random.Rng, setup: Setup) -> Step? {
+  if rng.below(8) != 0 { return none }
+
+  :move_day_start(rng.below(setup.slots_per_day))
+}
+
+fn occasional_fill(edit rng: random.Rng) -> Step? {
+  if rng.below(12) != 0 { return none }
+
+  :call(if rng.below(2) == 0 { :fill } else { :press_key(:fill) })
 }
 
 // Generated steps favor small numbers, so these sessions spread evenly over a crowded week.
+fn check_long_session(setup: Setup, next_step: fn() -> Step) {
+  check_steps(setup, List.filled_by(120, _ => next_step()))
+}
+
 test "a painter agrees with the model through long sessions" {
-  check_long_session(each(0..20), 4, each(Slivers.all), each(none, some(3)))
+  var rng = random.new(each(0..20))
+  setup = random_setup(edit rng, 4, each(Slivers.all), each(none, some(3)))
+  check_long_session(setup, () => random_step(edit rng, setup))
 }
 
 test "a painter agrees with the model on slots from half an hour to a day" {
   slots_per_day = each(1, 2, 3, 5, 9, 16, 48)
-  check_long_session(
-    100 * slots_per_day + each(0..3),
-    slots_per_day,
-    each(Slivers.all),
-    each(none, some(4)),
-  )
+  var rng = random.new(100 * slots_per_day + each(0..3))
+  setup = random_setup(edit rng, slots_per_day, each(Slivers.all), each(none, some(4)))
+  check_long_session(setup, () => random_step(edit rng, setup))
 }
 
 test "a painter agrees with the model as its week is saved and opened at other day starts" {
   set_time_limit(120s)
   slots_per_day = each(2, 4, 5, 9, 48)
+  var rng = random.new(1000 * slots_per_day + each(0..3))
+  var setup = random_setup(edit rng, slots_per_day, each(Slivers.all), each(none, some(3)))
+  setup.start_slots = rng.below(slots_per_day)
   check_long_session(
-    1000 * slots_per_day + each(0..3),
-    slots_per_day,
-    each(Slivers.all),
-    each(none, some(3)),
-    moves_day_start: true,
+    setup,
+    () => occasional_move(edit rng, setup) else random_step(edit rng, setup),
   )
 }
 
 test "a painter agrees with the model as its week is filled" {
   set_time_limit(120s)
   slots_per_day = each(1, 4, 9, 16)
-  check_long_session(
-    10_000 * slots_per_day + each(0..4),
-    slots_per_day,
-    each(Slivers.all),
-    each(none, some(3)),
-    moves_day_start: true,
-    fills: true,
-  )
+  var rng = random.new(10_000 * slots_per_day + each(0..4))
+  var setup = random_setup(edit rng, slots_per_day, each(Slivers.all), each(none, some(3)))
+  setup.start_slots = rng.below(slots_per_day)
+  check_long_session(setup, () => {
+    occasional_move(edit rng, setup)
+      else occasional_fill(edit rng)
+      else random_step(edit rng, setup)
+  })
 }

@@ -1,4 +1,4 @@
-import ./pictures { picture_of, week_of }
+import ./pictures { week_of }
 
 const morning = Span { start: 6 * 60, end: 12 * 60, paint: "a" }
 
@@ -22,15 +22,6 @@ test "a day can't be in two groups" {
   }
 
   expect summary.expand(60) fails :repeated_day(:friday)
-}
-
-test "a summary is saved as JSON" {
-  picture = ".a.. .a.. .a.. .a.. .a.. .... ...."
-  saved = `{"groups":[{"days":["monday","tuesday","wednesday","thursday","friday"],`
-    + `"spans":[{"start":360,"end":720,"paint":"a"}]},{"days":["saturday","sunday"],"spans":[]}]}`
-  expect json.encode(Summary.of(week_of(picture))) == saved
-  expect picture_of(json.decode<Summary>(saved).expand(360)) == picture
-  expect json.try_decode<Summary>(saved.replace("720", each("360", "0", "1441"))) is none
 }
 
 test "the lines join neighboring days, and leave out empty ones" {
@@ -110,12 +101,6 @@ test "an error says where the summary is wrong" {
     == "Mon 09:05-10:00 a overlaps another paint"
 }
 
-test "a paint of any name comes back from JSON" (paint: Text) {
-  summary = Summary { groups: [Group { days: [:sunday], spans: [Span { ..morning, paint }] }] }
-  saved = json.encode(Summary.of(summary.expand(360)))
-  expect json.decode<Summary>(saved).expand(360) == summary.expand(360)
-}
-
 fn line_from_six(monday: Str) -> Text {
   Summary.of(week_of(monday, day_start: 360)).lines().join("; ")
 }
@@ -126,83 +111,6 @@ test line_from_six {
   "a.aa"      => "Mon: 06:00-12:00 a, 18:00-06:00 a"
   "..ab"      => "Mon: 18:00-24:00 a, 00:00-06:00 b (next day)"
   "...a a..." => "Mon: 00:00-06:00 a (next day); Tue: 06:00-12:00 a"
-}
-
-const overnight =
-  `{"day_start":360,"groups":[{"days":["monday"],"spans":[{"start":1080,"end":1800,"paint":"a"}]},`
-    + `{"days":["tuesday","wednesday","thursday","friday","saturday","sunday"],"spans":[]}]}`
-
-test "a saved summary carries its day start" {
-  week = week_of("..aa", day_start: 360)
-  expect json.encode(Summary.of(week)) == overnight
-  expect json.decode<Summary>(overnight).expand(360) == week
-}
-
-test "a saved day start has to be a time on the clock" {
-  saved = overnight.replace("360", each("1440", "-30"))
-  expect json.decode<Summary>(saved) fails json.Error { path: "day_start", .. }
-}
-
-test "a saved span has to be inside its grid day" {
-  (time, outside) = each(("1080", "359"), ("1800", "1801"), (`"day_start":360,`, ""))
-  expect json.try_decode<Summary>(overnight.replace(time, outside)) is none
-}
-
-const warm_monday = `"groups":[{"days":["monday"],"spans":[{"start":600,"end":720,"paint":"warm"},`
-  + `{"start":1380,"end":1441,"paint":"warm"}]}]`
-
-fn refusal(members: Str) -> Text {
-  _ = Summary.from_json("\{{members}}") catch error { return "{error}" }
-  "none"
-}
-
-test refusal {
-  warm_monday                         => `"groups[0].spans[1].end": must be 0 to 1440`
-  `"day_start":660,` + warm_monday    => `"groups[0].spans[0].start": must be 660 to 2100`
-  warm_monday + `,"day_start":660`    => `"groups[0].spans[0].start": must be 660 to 2100`
-  warm_monday + `,"day_start":600`    => "none"
-  warm_monday.replace("1441", "2880") => `"groups[0].spans[1].end": must be 0 to 1440`
-  warm_monday.replace(`"monday"`, "") => `"groups[0].spans[1].end": must be 0 to 1440`
-  `"note":{"groups":[]},"groups":[{"end":1,"spans":[{"end":1501,"spans":[],"paint":"a","start":1500}],"days":[]}]` =>
-    `"groups[0].spans[0].start": must be 0 to 1440`
-}
-
-data SavedRoom is Json { name: Text, week: Summary }
-
-test "in a larger file, the summary with a span outside its day is named" {
-  saved = `[{"week":{"groups":[]},"name":"hall"},{"name":"den","week":{` + warm_monday + "}}]"
-  expect json.decode_strict<List<SavedRoom>>(saved) fails json.Error { path: "[1].week", .. }
-}
-
-type Count = Int where 0 <= it <= 3
-data SavedGroups is Json { groups: List<Group> }
-
-test "a span that's outside its day is picked out wherever it is" (
-  day_start: ClockMinute,
-  span: Span,
-  groups_before: Count,
-  spans_before: Count,
-  is_day_start_last: Bool,
-) {
-  good = List.filled(spans_before, whole_day(day_start))
-  groups = List.filled(groups_before, Group { days: [:monday], spans: good })
-    + [Group { days: [:sunday], spans: good + [span] + good }]
-  members: List<Text> = [
-    "\"day_start\":{day_start}",
-    json.encode(SavedGroups { groups }).trim_prefix(`{`).trim_suffix(`}`),
-  ]
-  saved = (if is_day_start_last { members.reversed() } else { members }).join(",")
-
-  (earliest, latest) = (day_start, day_start + 1440)
-  wrong = [("start", span.start), ("end", span.end)].filter(
-    ((_, time)) => time < earliest or time > latest
-  )
-  if wrong.first() is some((field, _)) {
-    expect refusal(saved)
-      == "\"groups[{groups_before}].spans[{spans_before}].{field}\": must be {earliest} to {latest}"
-  } else {
-    expect json.decode<Summary>("\{{saved}}") == Summary { day_start, groups }
-  }
 }
 
 fn hourly_error(day_start: ClockMinute, saturday: [Span]) -> Text {

@@ -1,7 +1,7 @@
 // What someone is told about a saved week that can't be read.
 
-import json
-import weekpaint { ClockMinute, Summary }
+import json { Json }
+import weekpaint { ClockMinute, Group, Span, Summary }
 
 fn reason(saved: Str) -> Text {
   _ = Summary.from_json(saved) catch error { return "{error}" }
@@ -22,12 +22,41 @@ fn monday(times: Str, day_start: Int) -> Text {
 fn reason_for(times: Str, day_start: Int) -> Text { reason(monday(times, day_start)) }
 
 test reason_for {
-  "360 480, 600 3000", 0   => `"groups[0].spans[1].end": must be 0 to 1440`
-  "360 480, 600 3000", 360 => `"groups[0].spans[1].end": must be 360 to 1800`
-  "1380 1441, 600 3000", 0 => `"groups[0].spans[0].end": must be 0 to 1440`
-  "-30 3000", 0            => `"groups[0].spans[0].start": must be 0 to 1440`
-  "1320 360", 0            => `"groups[0].spans[0]": must end after it starts`
-  "600 600", 0             => `"groups[0].spans[0]": must end after it starts`
+  "360 480, 600 3000", 0    => `"groups[0].spans[1].end": must be 0 to 1440`
+  "360 480, 600 3000", 360  => `"groups[0].spans[1].end": must be 360 to 1800`
+  "1380 1441, 600 3000", 0  => `"groups[0].spans[0].end": must be 0 to 1440`
+  "-30 3000", 0             => `"groups[0].spans[0].start": must be 0 to 1440`
+  "1320 360", 0             => `"groups[0].spans[0]": must end after it starts`
+  "600 600", 0              => `"groups[0].spans[0]": must end after it starts`
+  "600 720, 1380 1441", 0   => `"groups[0].spans[1].end": must be 0 to 1440`
+  "600 720, 1380 2880", 0   => `"groups[0].spans[1].end": must be 0 to 1440`
+  "600 720, 1380 1441", 660 => `"groups[0].spans[0].start": must be 660 to 2100`
+  "600 720, 1380 1441", 600 => "none"
+}
+
+const past_midnight = monday("600 720, 1380 1441", 0)
+
+test "the day start may come before the spans" {
+  expect reason(`{"day_start":660,` + past_midnight.trim_prefix(`{`))
+    == `"groups[0].spans[0].start": must be 660 to 2100`
+}
+
+test "a bad span is refused even in a group with no days" {
+  expect reason(past_midnight.replace(`"monday"`, ""))
+    == `"groups[0].spans[1].end": must be 0 to 1440`
+}
+
+test "a member isn't mistaken for one of the same name elsewhere" {
+  saved = `{"note":{"groups":[]},`
+    + `"groups":[{"end":1,"spans":[{"end":1501,"spans":[],"paint":"a","start":1500}],"days":[]}]}`
+  expect reason(saved) == `"groups[0].spans[0].start": must be 0 to 1440`
+}
+
+data SavedRoom is Json { name: Text, week: Summary }
+
+test "in a larger file, the summary with a span outside its day is named" {
+  saved = `[{"week":{"groups":[]},"name":"hall"},{"name":"den","week":` + past_midnight + "}]"
+  expect json.decode_strict<List<SavedRoom>>(saved) fails json.Error { path: "[1].week", .. }
 }
 
 test "a time is judged by its value, however it's written" {
@@ -101,9 +130,11 @@ fn SavedSpan.times(self) -> (Time, Time) {
   }
 }
 
-fn SavedWeek.object(self, members: [Text]) -> Text {
-  "\{{(if @has_members_reversed { members.reversed() } else { copy members }).join(",")}}"
+fn object(members: [Text], is_reversed: Bool) -> Text {
+  "\{{(if is_reversed { members.reversed() } else { copy members }).join(",")}}"
 }
+
+fn SavedWeek.object(self, members: [Text]) -> Text { object(members, @has_members_reversed) }
 
 fn SavedWeek.written(self) -> Text {
   groups = @groups.map(group => {
@@ -154,5 +185,39 @@ test "json.decode refuses the same weeks, and gives no range but the saved day's
   expect (error is none) == week.faults().is_empty()
   if error is some(told) {
     expect "{told.reason}" == week.range() or not "{told.reason}".contains(" to ")
+  }
+}
+
+type Count = Int where 0 <= it <= 3
+data JustGroups is Json { groups: List<Group> }
+
+// The weeks above seldom have a long run of good spans. These have one span of any paint and times
+// among good ones, and are read exactly if it's good too.
+test "a span that's outside its day is picked out wherever it is" (
+  day_start: ClockMinute,
+  span: Span,
+  groups_before: Count,
+  spans_before: Count,
+  is_day_start_last: Bool,
+) {
+  whole_day = Span { start: day_start, end: day_start + 1440, paint: "" }
+  others = List.filled(spans_before, whole_day)
+  groups = List.filled(groups_before, Group { days: [:monday], spans: others })
+    + [Group { days: [:sunday], spans: others + [span] + others }]
+  members: List<Text> = [
+    "\"day_start\":{day_start}",
+    json.encode(JustGroups { groups }).trim_prefix(`{`).trim_suffix(`}`),
+  ]
+  saved = object(members, is_reversed: is_day_start_last)
+
+  (earliest, latest) = (day_start, day_start + 1440)
+  wrong = [("start", span.start), ("end", span.end)].filter(
+    ((_, time)) => time < earliest or time > latest
+  )
+  if wrong.first() is some((field, _)) {
+    expect reason(saved)
+      == "\"groups[{groups_before}].spans[{spans_before}].{field}\": must be {earliest} to {latest}"
+  } else {
+    expect json.decode<Summary>(saved) == Summary { day_start, groups }
   }
 }
