@@ -1,15 +1,6 @@
 #!/bin/sh
 # Releases README.md's example under `must not panic`, and compares what it prints with README.md.
-set -eu
-
-package=$PWD
-work=$(mktemp -d)
-trap 'rm -rf "$work"' EXIT
-
-stet new "$work/app" tool empty
-cd "$work/app"
-rm -f src/main.tests
-stet add "$package" local/weekpaint
+. test/new_app.sh
 
 {
   printf 'must not panic\n\n'
