@@ -1,8 +1,8 @@
 // Copying one day to others.
 
-import weekpaint { BlockedTime, Rules }
+import weekpaint { BlockedTime, Painter, Rules }
 import ../src/pictures { week_of }
-import ./helpers { at, four_slots, open, two_slot_runs }
+import ./helpers { at, draw, four_slots, open, thermostat_with_minimums, two_slot_runs }
 
 test "a copy replaces the target days, apart from their blocked slots" {
   blocked = BlockedTime { days: [:wednesday], start: 0, end: 720 }
@@ -41,4 +41,12 @@ test "a copy during a stroke leaves the stroke out, and under way" {
   expect painter.preview().week == week_of("a..b ...b")
   painter.cancel()
   expect painter.preview().week == week_of("...b ...b")
+}
+
+test "a gap at the source's blocked time is copied too" {
+  lunch = BlockedTime { days: [:monday], start: 12 * 60, end: 13 * 60 }
+  var painter = Painter.new(Rules { ..thermostat_with_minimums, blocked: [lunch] })
+  draw(edit painter, at(:monday, 18), at(:friday, 33))
+  expect painter.copy_day(:monday, [:tuesday, :wednesday, :thursday, :friday]).is_empty()
+  expect painter.summary().lines() == ["Mon-Fri: 09:00-12:00 warm, 13:00-17:00 warm"]
 }

@@ -18,6 +18,11 @@ pub const thermostat = Rules {
   paints: [Paint { name: "warm" }, Paint { name: "eco" }],
 }
 
+pub const thermostat_with_minimums = Rules {
+  ..thermostat,
+  paints: [Paint { name: "warm", min_minutes: 60 }, Paint { name: "eco", min_minutes: 90 }],
+}
+
 pub fn open(rules: Rules, picture: Str) -> Painter {
   Painter.open(rules, Summary.of(week_of(picture)))
 }

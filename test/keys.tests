@@ -2,7 +2,7 @@
 
 import weekpaint { Painter, Rules, Week }
 import ../src/pictures { week_of }
-import ./helpers { at, four_slots, open, two_slot_runs, type_keys }
+import ./helpers { at, draw, four_slots, open, thermostat_with_minimums, two_slot_runs, type_keys }
 
 test "keys start, stretch, shrink and release a stroke" {
   var painter = Painter.new(four_slots)
@@ -37,6 +37,14 @@ test "keys copy a day" {
   var painter = open(four_slots, ".ab. b...")
   type_keys(edit painter, [:paste_day, :copy_day, :next_day, :next_day, :paste_day])
   expect painter.week == week_of(".ab. b... .ab.")
+}
+
+test "the marked day is pasted as it is now, and not as it was when it was marked" {
+  var painter = Painter.new(thermostat_with_minimums)
+  type_keys(edit painter, [:copy_day])
+  draw(edit painter, at(:monday, 12), at(:monday, 15))
+  type_keys(edit painter, [:next_day, :paste_day])
+  expect painter.summary().lines() == ["Mon-Tue: 06:00-08:00 warm"]
 }
 
 test "a key reports what its edit adjusted, or why it was refused" {

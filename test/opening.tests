@@ -1,13 +1,56 @@
 // Opening a saved week under a painter's rules, and why one doesn't open.
 
 import tasks
-import weekpaint { Day, Group, Painter, Rules, Span, Summary, SummaryError, Violation, Week }
-import ./helpers { four_slots, open, opened, thermostat }
+import weekpaint {
+  ClockMinute, Day, DayMinute, Group, Paint, Painter, Rules, Span, Summary, SummaryError, Violation,
+  Week,
+}
+import ./helpers { four_slots, open, opened, thermostat, thermostat_with_minimums }
 
 test "a saved week has to fit the slots and keep the rules" {
   expect open(four_slots, "c...") fails Violation.unknown_paint("c")
   expect open(four_slots, "a.......") fails SummaryError.misfit(:monday, _)
   expect open(four_slots, "a....... c.......") fails Violation.unknown_paint("c")
+}
+
+fn warm(start: DayMinute, end: DayMinute) -> Span { Span { start, end, paint: "warm" } }
+
+test "a week with a run that's too short opens only with a lower minimum" {
+  saved = Summary {
+    groups: [
+      Group { days: Day.all[..5], spans: [warm(390, 510)] },
+      Group { days: [:saturday], spans: [warm(600, 630)] },
+    ],
+  }
+
+  expect opened(thermostat_with_minimums, saved)
+    == "warm from Sat 10:00 would last less than 60 minutes"
+  expect opened(Rules { ..thermostat, paints: [Paint { name: "warm", min_minutes: 30 }] }, saved)
+    == "Mon-Fri: 06:30-08:30 warm; Sat: 10:00-10:30 warm"
+}
+
+test "a group may list a day twice, and overlap spans of one paint" {
+  group = Group { days: [:monday, :monday], spans: [warm(420, 540), warm(360, 480)] }
+  expect opened(thermostat_with_minimums, Summary { groups: [group] }) == "Mon: 06:00-09:00 warm"
+}
+
+const hourly = Rules { ..thermostat_with_minimums, slot_minutes: 60 }
+
+fn misfit_day_start(saved: Summary) -> ClockMinute? {
+  _ = Painter.open(hourly, saved) catch SummaryError(error) { return error.misfit_day_start() }
+  panic("it opened")
+}
+
+test "a day start inside a slot is a misfit on Monday, which gives that day start" {
+  saved = Summary.of(Week.empty(30, day_start: 390))
+  expect Painter.open(hourly, saved) fails SummaryError.misfit(:monday, :between_slots(_))
+  expect misfit_day_start(saved) == 390
+}
+
+test "a span that starts inside a slot isn't taken for a day start" {
+  saved = Summary { groups: [Group { days: [:monday], spans: [warm(390, 480)] }] }
+  expect opened(hourly, saved) == "Mon 06:30-08:00 warm starts or ends inside a slot"
+  expect misfit_day_start(saved) is none
 }
 
 // Opening a week of one-minute slots takes about 1 MB.
@@ -58,10 +101,7 @@ test "any saved week is opened or refused in little memory, however long its nam
     == opened_week(rules, summary_of(groups, "x"))
 }
 
-const warm_morning = Group {
-  days: [:monday],
-  spans: [Span { start: 360, end: 480, paint: "warm" }],
-}
+const warm_morning = Group { days: [:monday], spans: [warm(360, 480)] }
 
 fn noon(days: [Day], paint: Str) -> Group {
   Group { days, spans: [Span { start: 600, end: 720, paint }] }

@@ -87,6 +87,22 @@ test "any other fault is told as json.decode tells it" {
   expect reason(saved) == "{json.find_read_error<Summary>(saved) else panic("it was read")}"
 }
 
+test "a bad span is reported before a misspelled day" {
+  expect reason(monday("600 3000", 0).replace("monday", "mon"))
+    == `"groups[0].spans[0].end": must be 0 to 1440`
+  expect Summary.from_json(monday("600 720", 0).replace("monday", "mon")) fails json.Error {
+    path: "groups[0].days[0]",
+    ..,
+  }
+}
+
+test "a bad span is reported before its missing paint" {
+  expect reason(monday("600 3000", 0).replace(`,"paint":"warm"`, ""))
+    == `"groups[0].spans[0].end": must be 0 to 1440`
+  expect reason(monday("600 720", 0).replace(`,"paint":"warm"`, ""))
+    == `"groups[0].spans[0].paint": is needed`
+}
+
 test "no range is given from a day start that's in doubt" {
   saved = monday("600 3000", 360)
   expect reason(saved.replace("360", "1440")) == `"day_start": must be 0 to 1439`

@@ -2,7 +2,7 @@
 
 import weekpaint { BlockedTime, Day, Paint, Painter, Rules, Slivers }
 import ../src/pictures { picture_of, week_of }
-import ./helpers { at, open }
+import ./helpers { at, draw, open, thermostat_with_minimums }
 
 // A day has eight slots. A run of "a" takes three, and one of "b" takes two.
 const plain = Rules {
@@ -114,4 +114,14 @@ test "a click reaches through the paint that it grows to the run that it cuts, a
   painter.choose("b")
   painter.press(at(:monday, 1))
   expect painter.preview().week == week_of(".bb..bb. aaa.....")
+}
+
+test "a click that grows erases what's left of the run on both sides" {
+  var painter = Painter.new(thermostat_with_minimums)
+  painter.choose("eco")
+  draw(edit painter, at(:monday, 10), at(:monday, 14))
+  painter.choose("warm")
+  painter.press(at(:monday, 11))
+  expect painter.release() == [at(:monday, 10), at(:monday, 12), at(:monday, 13), at(:monday, 14)]
+  expect painter.summary().lines() == ["Mon: 05:30-06:30 warm"]
 }

@@ -2,7 +2,7 @@
 
 import weekpaint { Block, BlockedTime, Painter, Rules, Week }
 import ../src/pictures { picture_of, week_of }
-import ./helpers { at, draw, four_slots, open, type_keys }
+import ./helpers { at, draw, four_slots, open, thermostat_with_minimums, type_keys }
 
 test "a stroke paints the block between its ends, whichever way it goes" {
   (first, last) = each((at(:tuesday, 1), at(:thursday, 2)), (at(:thursday, 1), at(:tuesday, 2)))
@@ -78,4 +78,12 @@ test "a stroke keeps its paint when another is chosen before it's released" {
   if each(true, false) { painter.choose("b") } else { type_keys(edit painter, [:next_paint]) }
   type_keys(edit painter, [:later, :toggle, :next_day, :toggle, :toggle])
   expect painter.week == week_of("aa.. .b..")
+}
+
+test "a second press drops a stroke that wasn't released" {
+  var painter = Painter.new(thermostat_with_minimums)
+  painter.press(at(:monday, 12))
+  painter.drag(at(:monday, 15))
+  draw(edit painter, at(:wednesday, 20), at(:wednesday, 21))
+  expect painter.summary().lines() == ["Wed: 10:00-11:00 warm"]
 }
