@@ -9,21 +9,23 @@ must terminate
 
 import ./src/edits
 import ./src/limits
+import ./src/minutes
 import ./src/painters
 import ./src/runs
 import ./src/spans
 import ./src/summaries
 import ./src/weeks
 
+pub type ClockMinute = minutes.ClockMinute
+pub type Minute = minutes.Minute
+pub type DayMinute = minutes.DayMinute
+
 pub type Day = weeks.Day
-pub type ClockMinute = weeks.ClockMinute
 pub type CalendarTime = weeks.CalendarTime
 pub type Cell = weeks.Cell
 pub type SlotMinutes = weeks.SlotMinutes
 pub type Week = weeks.Week
 
-pub type Minute = spans.Minute
-pub type DayMinute = weeks.DayMinute
 pub type Span = spans.Span
 pub type Misfit = spans.Misfit
 pub type Group = summaries.Group

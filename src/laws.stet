@@ -15,14 +15,14 @@ pub type Call =
 // Any cell that the call names is on the grid, as `press` and `drag` require.
 fn Call.fits(self, rules: Rules) -> Bool {
   match self {
-    :press(cell) | :drag(cell) => cell.slot < weeks.minutes_per_day / rules.slot_minutes
+    :press(cell) | :drag(cell) => cell.slot < minutes_per_day / rules.slot_minutes
     else => true
   }
 }
 
 // A blocked cell is the same after any calls at all, whether they're kept or refused.
 pub fn make_calls(edit painter: Painter, calls: [Call], watched: Cell) {
-  require watched.slot < weeks.minutes_per_day / painter.rules.slot_minutes
+  require watched.slot < minutes_per_day / painter.rules.slot_minutes
   require painter.rules.is_blocked(watched), calls.all(call => call.fits(painter.rules))
   claim painter.week.get(watched) == (old painter).week.get(watched)
 
@@ -41,7 +41,7 @@ pub proof fn blocks_by_the_clock(painter: Painter, cell: Cell) {
   }
 
   (week, start) = (painter.week, painter.week.start_of(cell))
-  prove start.minute + week.slot_minutes <= weeks.minutes_per_day
+  prove start.minute + week.slot_minutes <= minutes_per_day
   prove every time: CalendarTime {
     (week.cell_holding(time) == cell)
       == (time.day == start.day and start.minute <= time.minute < start.minute + week.slot_minutes)

@@ -1,8 +1,8 @@
 // What the developer decides: the slot size, the kinds of paint and the limits on a week.
 
+import ./minutes { ClockMinute, DayMinute, Minute, clock_time, minutes_per_day }
 import ./runs { Paint }
-import ./spans { Minute }
-import ./weeks { Cell, ClockMinute, Day, DayMinute, SlotMinutes, Week, minutes_per_day }
+import ./weeks { Cell, Day, SlotMinutes, Week }
 
 // A clock time on each of these calendar days that can't be changed. If `end` is before `start`, it
 // ends on the next day. The two can't be equal, since that could mean no time or all day.
@@ -89,7 +89,7 @@ Violation is Shown {
   fn text(self) -> Text {
     match self {
       :unknown_paint(name) => "there's no paint named {name}"
-      :too_short(paint, day, start) => "{paint.name} from {day.short_name} {spans.clock_time(start)} would last less than {paint.min_minutes} minutes"
+      :too_short(paint, day, start) => "{paint.name} from {day.short_name} {clock_time(start)} would last less than {paint.min_minutes} minutes"
       :too_many_changes(day, limit) =>
         "{day.short_name} would have more than {limit.with_noun("change", "changes")}"
     }

@@ -4,6 +4,7 @@ part keys, laws, reach, fill_laws
 
 import ./edits { Action, Block, Preview }
 import ./limits { Rules, Violation }
+import ./minutes { minutes_per_day }
 import ./runs { Paint }
 import ./slivers
 import ./summaries { Group, Summary, SummaryError }

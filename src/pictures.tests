@@ -1,7 +1,8 @@
 // Tests draw a week as a word for each day from Monday, with a letter for each slot's paint and a
 // dot for an empty slot, as in "aa.. .bb. .... .... .... .... ....".
 
-import ./weeks { ClockMinute, Day, Week }
+import ./minutes { ClockMinute }
+import ./weeks { Day, Week }
 
 pub fn week_of(picture: Str, day_start: ClockMinute = 0) -> Week {
   days = picture.words().list()

@@ -1,7 +1,8 @@
 // Runs of paint. The week repeats, so a run goes on across the day start and from Sunday into
 // Monday.
 
-import ./weeks { Week, minutes_per_day }
+import ./minutes { minutes_per_day }
+import ./weeks { Week }
 
 // A run can't be longer than the week.
 pub type RunMinutes = Int where 0 <= it <= 7 * minutes_per_day

@@ -1,10 +1,8 @@
 // Turns one grid day's slots into spans of minutes, and back.
 
 import json { Json }
-import ./weeks { ClockMinute, DayMinute, SlotMinutes, minutes_per_day }
-
-// Minutes since midnight. 1440 is the midnight that ends the day.
-pub type Minute = Int where 0 <= it <= minutes_per_day
+import ./minutes { ClockMinute, DayMinute, clock_time, minutes_per_day }
+import ./weeks { SlotMinutes }
 
 // Paint from `start` up to `end`, within one grid day. They count from midnight and not from the
 // day start, so a reader that ignores the day start can't take them for other hours.
@@ -23,16 +21,8 @@ pub fn Span.is_in_day(self, day_start: ClockMinute) -> Bool {
   day_start <= @start and @end <= day_start + minutes_per_day
 }
 
-pub fn clock_time(minute: Minute) -> Text {
-  "{(minute / 60).zero_pad(2)}:{(minute % 60).zero_pad(2)}"
-}
-
 // Lists the day's stretches of paint in order, each as long as it can be.
-pub fn from_slots(
-  slots: [Text?],
-  slot_minutes: SlotMinutes,
-  day_start: ClockMinute = 0,
-) -> List<Span> {
+pub fn from_slots(slots: [Text?], slot_minutes: SlotMinutes, day_start: ClockMinute) -> List<Span> {
   require slots.size * slot_minutes <= minutes_per_day, day_start % slot_minutes == 0
   claim describes(result, slots, slot_minutes, day_start)
   claim every span in result { span.is_in_day(day_start) }
@@ -82,7 +72,7 @@ fn end_of_stretch(slots: [Text?], first: Size) -> Size {
 pub type Misfit = between_slots(Span) | overlaps_other_paint(Span)
 
 // The spans may come in any order, and those of one paint may overlap.
-pub fn to_slots(spans: [Span], slot_minutes: SlotMinutes, day_start: ClockMinute = 0) -> List<Text?>
+pub fn to_slots(spans: [Span], slot_minutes: SlotMinutes, day_start: ClockMinute) -> List<Text?>
     fails Misfit {
   require day_start % slot_minutes == 0, spans.all(span => span.is_in_day(day_start))
   claim if succeeds { result.size == minutes_per_day / slot_minutes }

@@ -3,8 +3,9 @@
 part saved_form
 
 import json { Json }
+import ./minutes { ClockMinute, clock_time, minutes_per_day }
 import ./spans { Span }
-import ./weeks { CalendarTime, Cell, ClockMinute, Day, SlotMinutes, Week, minutes_per_day }
+import ./weeks { CalendarTime, Cell, Day, SlotMinutes, Week }
 
 // Grid days that have the same hours. If they have no paint, there are no spans.
 pub data Group { days: List<Day>, spans: List<Span> }
@@ -56,7 +57,7 @@ fn day_ranges(days: [Day]) -> Text {
 SummaryError is Shown {
   fn text(self) -> Text {
     if @misfit_day_start() is some(start) {
-      return "the saved day start, {spans.clock_time(start)}, is inside a slot"
+      return "the saved day start, {clock_time(start)}, is inside a slot"
     }
 
     match self {

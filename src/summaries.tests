@@ -74,7 +74,7 @@ type GroupNumber = Int where 0 <= it < 3
 test "the lines say just what the summary expands to" (
   day_start: ClockMinute,
   group_of_day: [GroupNumber?; 7],
-  times: [List<(spans.Minute, spans.Minute)>; 3],
+  times: [List<(minutes.Minute, minutes.Minute)>; 3],
 ) {
   summary = Summary {
     day_start,

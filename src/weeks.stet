@@ -1,6 +1,6 @@
 // A week of time slots, each of which is empty or holds the name of a paint.
 
-pub const minutes_per_day = 24 * 60
+import ./minutes { ClockMinute, DayMinute, minutes_per_day }
 
 pub table Day | short_name: Str {
   monday      | "Mon"
@@ -21,13 +21,6 @@ pub fn Day.plus(self, days: Size) -> Day {
 
 // A slot's length has to divide the day, so that each day has the same slots.
 pub type SlotMinutes = Int where 1 <= it <= minutes_per_day and minutes_per_day % it == 0
-
-// A time on the clock, in minutes from midnight.
-pub type ClockMinute = Int where 0 <= it < minutes_per_day
-
-// Minutes from the midnight before a grid day starts, which go on past 1440 into the next morning.
-// A reader's own message would give this range, which is wider than any one day's.
-pub type DayMinute = Int where 0 <= it < 2 * minutes_per_day, "is outside its day"
 
 // A calendar day, and a time on its clock.
 pub data CalendarTime { day: Day, minute: ClockMinute }
