@@ -1,4 +1,5 @@
-// Works out what an edit would do to a week, without keeping it.
+// Works out what an edit would do to a week, without keeping it. A stroke, a copy or a fill is
+// first drawn just as it was asked for, and then settled, which deals with its slivers.
 
 import ./limits { Rules, Violation }
 import ./runs { Paint }
@@ -58,10 +59,10 @@ pub fn stroke(rules: Rules, week: Week, block: Block, action: Action) -> Preview
   claim result.week.slot_minutes == week.slot_minutes and result.week.day_start == week.day_start
   claim rules.keep_blocked(week, result.week)
   claim rules.is_verdict_on(result.week, result.violation)
-  claim is_faithful(rules, filled(rules, week, block, action), result)
-  claim settles_stroke(rules, week, filled(rules, week, block, action), action, result.week)
+  claim is_faithful(rules, drawn_stroke(rules, week, block, action), result)
+  claim settles_stroke(rules, week, drawn_stroke(rules, week, block, action), action, result.week)
 
-  drawn = filled(rules, week, block, action)
+  drawn = drawn_stroke(rules, week, block, action)
   var settled = drawn
   if rules.slivers is not :refuse {
     if action is :paint(paint) { slivers.grow_or_undo(rules, edit settled, week, paint) }
@@ -76,11 +77,11 @@ pub fn copy_day(rules: Rules, week: Week, source: Day, targets: [Day]) -> Previe
   claim result.week.slot_minutes == week.slot_minutes and result.week.day_start == week.day_start
   claim rules.keep_blocked(week, result.week)
   claim rules.is_verdict_on(result.week, result.violation)
-  claim is_faithful(rules, copied(rules, week, source, targets), result)
-  claim settles_copy(rules, copied(rules, week, source, targets), source, result.week)
+  claim is_faithful(rules, drawn_copy(rules, week, source, targets), result)
+  claim settles_copy(rules, drawn_copy(rules, week, source, targets), source, result.week)
   claim result.week.day(source) == week.day(source)
 
-  drawn = copied(rules, week, source, targets)
+  drawn = drawn_copy(rules, week, source, targets)
   var settled = drawn
   if rules.slivers is not :refuse {
     slivers.erase(rules, edit settled)
@@ -103,10 +104,10 @@ pub fn fill(rules: Rules, week: Week, paint: Paint) -> Preview {
   claim result.week.slot_minutes == week.slot_minutes and result.week.day_start == week.day_start
   claim rules.keep_blocked(week, result.week)
   claim rules.is_verdict_on(result.week, result.violation)
-  claim is_faithful(rules, with_gaps_painted(rules, week, paint), result)
-  claim settles_fill(rules, with_gaps_painted(rules, week, paint), result.week)
+  claim is_faithful(rules, drawn_fill(rules, week, paint), result)
+  claim settles_fill(rules, drawn_fill(rules, week, paint), result.week)
 
-  drawn = with_gaps_painted(rules, week, paint)
+  drawn = drawn_fill(rules, week, paint)
   var settled = drawn
 
   // A sliver never grows here, since each slot beside it is blocked or was already painted.
@@ -186,7 +187,7 @@ pub spec fn settles_fill(rules: Rules, drawn: Week, settled: Week) -> Bool {
 }
 
 // Returns the week with the action applied to each cell of the block that isn't blocked.
-pub fn filled(rules: Rules, week: Week, block: Block, action: Action) -> Week {
+pub fn drawn_stroke(rules: Rules, week: Week, block: Block, action: Action) -> Week {
   require week.slot_minutes == rules.slot_minutes
   claim result.slot_minutes == week.slot_minutes and result.day_start == week.day_start
   claim every index, slot in result.slots {
@@ -209,7 +210,7 @@ pub fn filled(rules: Rules, week: Week, block: Block, action: Action) -> Week {
 }
 
 // Returns the week with the source's slots on each target day, apart from the blocked ones.
-pub fn copied(rules: Rules, week: Week, source: Day, targets: [Day]) -> Week {
+pub fn drawn_copy(rules: Rules, week: Week, source: Day, targets: [Day]) -> Week {
   require week.slot_minutes == rules.slot_minutes
   claim result.slot_minutes == week.slot_minutes and result.day_start == week.day_start
   claim every index, slot in result.slots {
@@ -234,7 +235,7 @@ pub fn copied(rules: Rules, week: Week, source: Day, targets: [Day]) -> Week {
 }
 
 // Returns the week with the paint in each empty slot that isn't blocked.
-pub fn with_gaps_painted(rules: Rules, week: Week, paint: Paint) -> Week {
+pub fn drawn_fill(rules: Rules, week: Week, paint: Paint) -> Week {
   require week.slot_minutes == rules.slot_minutes
   claim result.slot_minutes == week.slot_minutes and result.day_start == week.day_start
   claim every index, slot in result.slots {

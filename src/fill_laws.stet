@@ -29,8 +29,8 @@ pub fn filling_again_changes_nothing(start: Painter) -> ProofOnly<Bool> {
 
   // The second fill draws just what the first one did, so it meets the same slivers.
   proof fill_keeps_paint(start)
-  prove edits.with_gaps_painted(start.rules, once.week, start.brush)
-    == edits.with_gaps_painted(start.rules, start.week, start.brush)
+  prove edits.drawn_fill(start.rules, once.week, start.brush)
+    == edits.drawn_fill(start.rules, start.week, start.brush)
 
   _ = painter.fill() catch _ {}
   proof_only(identical(painter, once))
@@ -45,7 +45,7 @@ pub proof fn full_week_stays(painter: Painter) {
   claim painter.preview_fill().week == painter.week
   claim painter.preview_fill().violation is none and painter.preview_fill().adjusted.is_empty()
 
-  prove edits.with_gaps_painted(painter.rules, painter.week, painter.brush) == painter.week
+  prove edits.drawn_fill(painter.rules, painter.week, painter.brush) == painter.week
 
   if painter.preview_fill().adjusted.first() is some(cell) {
     prove painter.week.cell_at(painter.week.index_of(cell)) == cell
@@ -58,7 +58,7 @@ proof fn fill_keeps_paint(painter: Painter) {
     slot is none or painter.preview_fill().week.slots[index] == slot
   }
 
-  drawn = edits.with_gaps_painted(painter.rules, painter.week, painter.brush)
+  drawn = edits.drawn_fill(painter.rules, painter.week, painter.brush)
   prove every index, slot in painter.week.slots {
     every paint in painter.rules.paints {
       every run: runs.Run {

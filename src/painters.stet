@@ -207,7 +207,7 @@ pub fn Painter.preview(self) -> Preview {
   claim @rules.keep_blocked(@week, result.week)
   claim @rules.is_verdict_on(result.week, result.violation)
   claim if @stroke is some(stroke) and @block() is some(block) {
-    drawn = edits.filled(@rules, @week, block, stroke.action)
+    drawn = edits.drawn_stroke(@rules, @week, block, stroke.action)
     edits.is_faithful(@rules, drawn, result)
       and edits.settles_stroke(@rules, @week, drawn, stroke.action, result.week)
   } else {
@@ -244,10 +244,10 @@ pub fn Painter.preview_copy(self, source: Day, targets: [Day]) -> Preview {
   claim result.week.slot_minutes == @week.slot_minutes and result.week.day_start == @week.day_start
   claim @rules.keep_blocked(@week, result.week)
   claim @rules.is_verdict_on(result.week, result.violation)
-  claim edits.is_faithful(@rules, edits.copied(@rules, @week, source, targets), result)
+  claim edits.is_faithful(@rules, edits.drawn_copy(@rules, @week, source, targets), result)
   claim edits.settles_copy(
     @rules,
-    edits.copied(@rules, @week, source, targets),
+    edits.drawn_copy(@rules, @week, source, targets),
     source,
     result.week,
   )
@@ -280,8 +280,8 @@ pub fn Painter.preview_fill(self) -> Preview {
   claim result.week.slot_minutes == @week.slot_minutes and result.week.day_start == @week.day_start
   claim @rules.keep_blocked(@week, result.week)
   claim @rules.is_verdict_on(result.week, result.violation)
-  claim edits.is_faithful(@rules, edits.with_gaps_painted(@rules, @week, @brush), result)
-  claim edits.settles_fill(@rules, edits.with_gaps_painted(@rules, @week, @brush), result.week)
+  claim edits.is_faithful(@rules, edits.drawn_fill(@rules, @week, @brush), result)
+  claim edits.settles_fill(@rules, edits.drawn_fill(@rules, @week, @brush), result.week)
 
   edits.fill(@rules, @week, @brush)
 }

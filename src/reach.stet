@@ -17,7 +17,7 @@ pub proof fn stroke_stays_near(painter: Painter, stroke: Stroke, block: Block, c
 
   (rules, before, after) = (painter.rules, painter.week, painter.preview().week)
   index = before.index_of(cell)
-  drawn = edits.filled(rules, before, block, stroke.action)
+  drawn = edits.drawn_stroke(rules, before, block, stroke.action)
   reach = growth_of(rules, stroke.action) + minimum_of(rules, before.slots[index])
   prove changes_only_near(before, drawn, block, 0)
   if rules.slivers is :refuse { return }
@@ -50,7 +50,7 @@ pub proof fn copy_stays_near(painter: Painter, source: Day, targets: Block, cell
     minimum_of(painter.rules, painter.week.get(cell)),
   )
 
-  drawn = edits.copied(painter.rules, painter.week, source, targets.days)
+  drawn = edits.drawn_copy(painter.rules, painter.week, source, targets.days)
   erasing_stays_near(painter.rules, painter.week, targets, 0, drawn, painter.week.index_of(cell))
 }
 
@@ -88,7 +88,7 @@ proof fn growing_stays_near(
   grown: Week,
 ) {
   require before.slot_minutes == rules.slot_minutes and runs.has_no_sliver(before, paint)
-  require drawn == edits.filled(rules, before, block, :paint(paint))
+  require drawn == edits.drawn_stroke(rules, before, block, :paint(paint))
   require slivers.grows_or_undoes(rules, before, drawn, paint, grown)
   claim changes_only_near(before, grown, block, growth_of(rules, :paint(paint)))
 
