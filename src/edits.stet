@@ -56,7 +56,7 @@ pub spec fn is_between(n: Int, a: Int, b: Int) -> Bool { a <= n <= b or b <= n <
 pub fn stroke(rules: Rules, week: Week, block: Block, action: Action) -> Preview {
   require week.slot_minutes == rules.slot_minutes
   proved require if action is :paint(paint) { rules.paints.has(paint) }
-  claim result.week.slot_minutes == week.slot_minutes and result.week.day_start == week.day_start
+  claim result.week.grid() == week.grid()
   claim rules.keep_blocked(week, result.week)
   claim rules.is_verdict_on(result.week, result.violation)
   claim is_faithful(rules, drawn_stroke(rules, week, block, action), result)
@@ -74,7 +74,7 @@ pub fn stroke(rules: Rules, week: Week, block: Block, action: Action) -> Preview
 
 pub fn copy_day(rules: Rules, week: Week, source: Day, targets: [Day]) -> Preview {
   require week.slot_minutes == rules.slot_minutes
-  claim result.week.slot_minutes == week.slot_minutes and result.week.day_start == week.day_start
+  claim result.week.grid() == week.grid()
   claim rules.keep_blocked(week, result.week)
   claim rules.is_verdict_on(result.week, result.violation)
   claim is_faithful(rules, drawn_copy(rules, week, source, targets), result)
@@ -101,7 +101,7 @@ pub fn copy_day(rules: Rules, week: Week, source: Day, targets: [Day]) -> Previe
 
 pub fn fill(rules: Rules, week: Week, paint: Paint) -> Preview {
   require week.slot_minutes == rules.slot_minutes
-  claim result.week.slot_minutes == week.slot_minutes and result.week.day_start == week.day_start
+  claim result.week.grid() == week.grid()
   claim rules.keep_blocked(week, result.week)
   claim rules.is_verdict_on(result.week, result.violation)
   claim is_faithful(rules, drawn_fill(rules, week, paint), result)
@@ -189,7 +189,7 @@ pub spec fn settles_fill(rules: Rules, drawn: Week, settled: Week) -> Bool {
 // Returns the week with the action applied to each cell of the block that isn't blocked.
 pub fn drawn_stroke(rules: Rules, week: Week, block: Block, action: Action) -> Week {
   require week.slot_minutes == rules.slot_minutes
-  claim result.slot_minutes == week.slot_minutes and result.day_start == week.day_start
+  claim result.grid() == week.grid()
   claim every index, slot in result.slots {
     cell = week.cell_at(index)
     slot
@@ -212,7 +212,7 @@ pub fn drawn_stroke(rules: Rules, week: Week, block: Block, action: Action) -> W
 // Returns the week with the source's slots on each target day, apart from the blocked ones.
 pub fn drawn_copy(rules: Rules, week: Week, source: Day, targets: [Day]) -> Week {
   require week.slot_minutes == rules.slot_minutes
-  claim result.slot_minutes == week.slot_minutes and result.day_start == week.day_start
+  claim result.grid() == week.grid()
   claim every index, slot in result.slots {
     cell = week.cell_at(index)
     slot
@@ -237,7 +237,7 @@ pub fn drawn_copy(rules: Rules, week: Week, source: Day, targets: [Day]) -> Week
 // Returns the week with the paint in each empty slot that isn't blocked.
 pub fn drawn_fill(rules: Rules, week: Week, paint: Paint) -> Week {
   require week.slot_minutes == rules.slot_minutes
-  claim result.slot_minutes == week.slot_minutes and result.day_start == week.day_start
+  claim result.grid() == week.grid()
   claim every index, slot in result.slots {
     slot
       == if week.slots[index] is none and not rules.is_blocked(week.cell_at(index)) {

@@ -2,7 +2,7 @@
 
 import ./minutes { ClockMinute, DayMinute, Minute, clock_time, minutes_per_day }
 import ./runs { Paint }
-import ./weeks { Cell, Day, SlotMinutes, Week }
+import ./weeks { Cell, Day, Grid, SlotMinutes, Week }
 
 // A clock time on each of these calendar days that can't be changed. If `end` is before `start`, it
 // ends on the next day. The two can't be equal, since that could mean no time or all day.
@@ -34,6 +34,8 @@ pub data Rules {
   // When each grid day starts. For a number from outside, use `with_day_start`.
   day_start: ClockMinute = 0,
 } where day_start % slot_minutes == 0
+
+internal fn Rules.grid(self) -> Grid { Grid { slot_minutes: @slot_minutes, day_start: @day_start } }
 
 // Returns these rules with another day start, or none if that isn't a time at which a slot begins.
 pub fn Rules.with_day_start(self, minutes: Int) -> Rules? {

@@ -25,8 +25,7 @@ pub type Painter {
   pub readonly source_day: Day? = none,
 }
   // This isn't a claim, so that an importer's `must not panic` can rely on it without our proofs.
-  where week.slot_minutes == rules.slot_minutes
-    and week.day_start == rules.day_start
+  where week.grid() == rules.grid()
     and week.has(cursor)
     and (if stroke is some(under_way) { week.has(under_way.first) })
   claim @rules.allow(@week)
@@ -111,7 +110,7 @@ spec fn knows_paints(rules: Rules, group: Group) -> Bool {
 }
 
 fn starting_with(take rules: Rules, take week: Week) -> Painter {
-  require week.slot_minutes == rules.slot_minutes and week.day_start == rules.day_start
+  require week.grid() == rules.grid()
   proved require rules.allow(week)
 
   Painter { brush: rules.paints[0], cursor: Cell { day: rules.first_day, slot: 0 }, rules, week }
@@ -203,7 +202,7 @@ pub fn Painter.block(self) -> Block? {
 
 // Returns what `release` would do now. With no stroke, that's the week as it is.
 pub fn Painter.preview(self) -> Preview {
-  claim result.week.slot_minutes == @week.slot_minutes and result.week.day_start == @week.day_start
+  claim result.week.grid() == @week.grid()
   claim @rules.keep_blocked(@week, result.week)
   claim @rules.is_verdict_on(result.week, result.violation)
   claim if @stroke is some(stroke) and @block() is some(block) {
@@ -241,7 +240,7 @@ pub fn Painter.copy_day(edit self, source: Day, targets: [Day]) -> List<Cell> fa
 
 // Returns what `copy_day` would do now.
 pub fn Painter.preview_copy(self, source: Day, targets: [Day]) -> Preview {
-  claim result.week.slot_minutes == @week.slot_minutes and result.week.day_start == @week.day_start
+  claim result.week.grid() == @week.grid()
   claim @rules.keep_blocked(@week, result.week)
   claim @rules.is_verdict_on(result.week, result.violation)
   claim edits.is_faithful(@rules, edits.drawn_copy(@rules, @week, source, targets), result)
@@ -277,7 +276,7 @@ pub fn Painter.fill(edit self) -> List<Cell> fails Violation {
 
 // Returns what `fill` would do now.
 pub fn Painter.preview_fill(self) -> Preview {
-  claim result.week.slot_minutes == @week.slot_minutes and result.week.day_start == @week.day_start
+  claim result.week.grid() == @week.grid()
   claim @rules.keep_blocked(@week, result.week)
   claim @rules.is_verdict_on(result.week, result.violation)
   claim edits.is_faithful(@rules, edits.drawn_fill(@rules, @week, @brush), result)

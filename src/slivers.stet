@@ -10,7 +10,7 @@ import ./weeks { Week }
 // Otherwise the sliver gives way to what was there before, so that it leaves no hole.
 pub fn grow_or_undo(rules: Rules, edit week: Week, before: Week, paint: Paint) {
   require week.slot_minutes == rules.slot_minutes and before.slot_minutes == rules.slot_minutes
-  claim week.slot_minutes == old week.slot_minutes and week.day_start == old week.day_start
+  claim week.grid() == (old week).grid()
   claim rules.keep_blocked(old week, week)
   claim if runs.has_no_sliver(old week, paint) { week == old week }
   claim grows_or_undoes(rules, before, old week, paint, week)
@@ -75,7 +75,7 @@ pub spec fn is_in_reach(week: Week, index: Int, paint: Paint) -> Bool {
 // Empties the slivers of every paint, apart from their blocked slots.
 pub fn erase(rules: Rules, edit week: Week) {
   require week.slot_minutes == rules.slot_minutes
-  claim week.slot_minutes == old week.slot_minutes and week.day_start == old week.day_start
+  claim week.grid() == (old week).grid()
   claim rules.keep_blocked(old week, week)
   claim if rules.allow_lengths(old week) { week == old week }
   claim erases_slivers(rules, old week, week)
@@ -193,7 +193,7 @@ fn room_at(rules: Rules, week: Week, index: Size, paint: Paint) -> Room {
 // This is inline so that a guard in `paint_at` can be proved from the index that it's given.
 inline fn overwrite(rules: Rules, edit week: Week, run: Run, paint_at: fn(Size) -> Text?) {
   require week.slot_minutes == rules.slot_minutes and run.fits(week)
-  claim week.slot_minutes == old week.slot_minutes and week.day_start == old week.day_start
+  claim week.grid() == (old week).grid()
   claim every index, slot in week.slots {
     slot
       == if run.has(week, index) and not rules.is_blocked(week.cell_at(index)) {

@@ -5,7 +5,7 @@ part saved_form
 import json { Json }
 import ./minutes { ClockMinute, clock_time, minutes_per_day }
 import ./spans { Span }
-import ./weeks { CalendarTime, Cell, Day, SlotMinutes, Week }
+import ./weeks { CalendarTime, Cell, Day, Grid, SlotMinutes, Week }
 
 // Grid days that have the same hours. If they have no paint, there are no spans.
 pub data Group { days: List<Day>, spans: List<Span> }
@@ -151,7 +151,7 @@ pub fn Summary.expand(self, slot_minutes: SlotMinutes) -> Week fails SummaryErro
     == (@day_start % slot_minutes == 0 and every day: Day { @is_usable_on(day, slot_minutes) })
   claim if fails SummaryError(error) { @is_wrong_as(error, slot_minutes) }
   claim if succeeds {
-    result.slot_minutes == slot_minutes and result.day_start == @day_start
+    result.grid() == Grid { slot_minutes, day_start: @day_start }
   }
 
   claim if succeeds {

@@ -41,6 +41,9 @@ pub fn calendar_time(day: Day, minute: DayMinute) -> CalendarTime {
 // named for the calendar day on which it starts.
 pub data Cell { day: Day, slot: Size }
 
+// How a week is cut into slots. On the same grid, a cell always stands for the same time.
+internal data Grid { slot_minutes: SlotMinutes, day_start: ClockMinute }
+
 // The slots run from Monday's first to Sunday's last, and a position among them is an "index".
 pub type Week {
   pub readonly slot_minutes: SlotMinutes,
@@ -50,9 +53,11 @@ pub type Week {
 
 pub Week is Equal
 
+internal fn Week.grid(self) -> Grid { Grid { slot_minutes: @slot_minutes, day_start: @day_start } }
+
 pub fn Week.empty(slot_minutes: SlotMinutes, day_start: ClockMinute = 0) -> Week {
   require day_start % slot_minutes == 0
-  claim result.slot_minutes == slot_minutes and result.day_start == day_start
+  claim result.grid() == Grid { slot_minutes, day_start }
   claim every slot in result.slots { slot is none }
 
   Week { slot_minutes, day_start, slots: List.filled(7 * (minutes_per_day / slot_minutes), none) }
@@ -104,7 +109,7 @@ pub spec fn Week.paint_at(self, time: CalendarTime) -> Text? { @get(@cell_holdin
 // Returns the same hours, on a grid whose days start at another time.
 internal fn Week.starting_at(self, day_start: ClockMinute) -> Week {
   require day_start % @slot_minutes == 0
-  claim result.slot_minutes == @slot_minutes and result.day_start == day_start
+  claim result.grid() == Grid { ..@grid(), day_start }
   claim every time: CalendarTime { result.paint_at(time) == @paint_at(time) }
   claim if day_start == @day_start { result == self }
   claim every slot in @slots { result.slots.has(slot) }
@@ -162,7 +167,7 @@ pub fn Week.day(self, day: Day) -> [Text?] {
 
 internal fn Week.set_day(edit self, day: Day, slots: [Text?]) {
   require slots.size == @slots_per_day()
-  claim @slot_minutes == old @slot_minutes and @day_start == old @day_start
+  claim @grid() == (old self).grid()
   claim @day(day) == slots
   claim every other: Day { other == day or @day(other) == (old self).day(other) }
   claim every index, slot in @slots {
