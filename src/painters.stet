@@ -181,9 +181,7 @@ pub fn Painter.release(edit self) -> List<Cell> fails Violation {
 
   preview = @preview()
   @stroke = none
-  if preview.violation is some(violation) { fail violation }
-  @week = preview.week
-  preview.adjusted
+  keep_or_refuse(edit @week, preview)
 }
 
 pub fn Painter.cancel(edit self) {
@@ -233,9 +231,7 @@ pub fn Painter.copy_day(edit self, source: Day, targets: [Day]) -> List<Cell> fa
   claim identical(self, Painter { ..old self, week: @week })
 
   preview = @preview_copy(source, targets)
-  if preview.violation is some(violation) { fail violation }
-  @week = preview.week
-  preview.adjusted
+  keep_or_refuse(edit @week, preview)
 }
 
 // Returns what `copy_day` would do now.
@@ -269,9 +265,7 @@ pub fn Painter.fill(edit self) -> List<Cell> fails Violation {
   claim identical(self, Painter { ..old self, week: @week })
 
   preview = @preview_fill()
-  if preview.violation is some(violation) { fail violation }
-  @week = preview.week
-  preview.adjusted
+  keep_or_refuse(edit @week, preview)
 }
 
 // Returns what `fill` would do now.
@@ -283,4 +277,15 @@ pub fn Painter.preview_fill(self) -> Preview {
   claim edits.settles_fill(@rules, edits.drawn_fill(@rules, @week, @brush), result.week)
 
   edits.fill(@rules, @week, @brush)
+}
+
+// Every edit ends here. Its preview becomes the week, or else its violation is the failure.
+//
+// `release`, `copy_day` and `fill` each claim this in their own words, because an importer's
+// `must not panic` only uses a call's short claims, and loses these inside a spec function. This is
+// inline so that it can see the steps too.
+inline fn keep_or_refuse(edit week: Week, take preview: Preview) -> List<Cell> fails Violation {
+  if preview.violation is some(violation) { fail violation }
+  week = preview.week
+  preview.adjusted
 }

@@ -58,6 +58,17 @@ fn read_from(painter: Painter, week: Week) {
   for cell in painter.preview_fill().adjusted { _ = week.get(cell) }
 }
 
+// A release that's refused leaves the week alone, and one with no stroke is never refused.
+fn rely_on_release(edit painter: Painter) {
+  before = painter.week
+  _ = painter.release() catch _ {
+    if painter.week != before { panic("a refused stroke changed the week") }
+  }
+
+  painter.cancel()
+  _ = painter.release() catch _ { panic("no stroke was refused") }
+}
+
 // These three build each public value from unknown ones, with just the checks that README.md lists.
 fn unknown_rules(a: Int, b: Int, names: [Text]) -> Rules? {
   min_minutes = try RunMinutes.of(a)
@@ -133,6 +144,7 @@ fn main() {
 
   painter.press(rules.nearest_cell(0, Clock.now().seconds()))
   read_every_cell(painter)
+  rely_on_release(edit painter)
 
   (a, b) = (Clock.now().seconds(), Clock.now().ms())
   _ = unknown_rules(a, b, painter.summary().lines())
