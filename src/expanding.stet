@@ -18,7 +18,7 @@ pub fn Summary.expand(self, slot_minutes: SlotMinutes) -> Week fails SummaryErro
     }
   }
 
-  if @day_start % slot_minutes != 0 { fail :misfit(:monday, :between_slots(whole_day(@day_start))) }
+  if @day_start % slot_minutes != 0 { fail day_start_error(@day_start) }
 
   var week = Week.empty(slot_minutes, @day_start)
   for at, day in Day.all {
@@ -47,12 +47,9 @@ pub spec fn Summary.is_usable_on(self, day: Day, slot_minutes: SlotMinutes) -> B
 }
 
 pub spec fn Summary.is_wrong_as(self, error: SummaryError, slot_minutes: SlotMinutes) -> Bool {
-  if error.misfit_day_start() is some(start) {
-    return start == @day_start and start % slot_minutes != 0
-  }
-
-  match error {
+  match error.fault() {
     :repeated_day(day) => @groups.count(group => group.days.has(day)) > 1
+    :day_start_inside_slot(start) => start == @day_start and start % slot_minutes != 0
     :misfit(day, misfit) => misfit.is_true_of(@spans_on(day), slot_minutes)
   }
 }
