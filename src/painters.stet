@@ -1,6 +1,6 @@
 // The state of someone's painting: the week, the chosen paint, the cursor and the stroke under way.
 
-part keys, laws, reach, fill_laws
+part keys, laws/blocked, laws/strokes, laws/fills, laws/reach, laws/opening
 
 import ./edits { Action, Block, Preview }
 import ./limits { Rules, Violation }

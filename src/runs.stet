@@ -104,3 +104,12 @@ pub spec fn is_long_enough(week: Week, run: Run, paint: Paint) -> Bool {
       if run.has(week, index) { slot == paint.name }
     }
 }
+
+// In a week with no sliver, paint that begins at a short run's start goes on past its end.
+pub proof fn begins_no_sliver(week: Week, run: Run, paint: Paint) {
+  require has_no_sliver(week, paint)
+  require run.fits(week) and run.length * week.slot_minutes < paint.min_minutes
+  claim week.slots[run.start] != paint.name
+    or week.slots[week.previous(run.start)] == paint.name
+    or week.slots[week.later(run.start, run.length)] == paint.name
+}

@@ -1,6 +1,6 @@
 // Deals with the runs that an edit leaves too short.
 
-part growth
+part laws/growth
 
 import ./limits { Rules }
 import ./runs { Paint, Run }

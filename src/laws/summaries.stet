@@ -1,4 +1,4 @@
-// Laws about what a summary expands to.
+// Laws about what a summary expands to. This file is only here for its proofs.
 
 part of summaries
 

@@ -83,5 +83,5 @@ proof fn sliver_is_all_new(before: Week, drawn: Week, paint: Paint, run: runs.Ru
   }
 
   rest = runs.Run { start: index, length: run.length - drawn.steps_from(run.start, index) }
-  begins_no_sliver(before, rest, paint)
+  runs.begins_no_sliver(before, rest, paint)
 }

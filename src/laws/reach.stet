@@ -95,7 +95,7 @@ proof fn growing_stays_near(
   prove every run: runs.Run {
     if runs.is_sliver(drawn, run, paint) { block.has(before.cell_at(run.start)) }
   } by {
-    begins_no_sliver(before, run, paint)
+    runs.begins_no_sliver(before, run, paint)
   }
 }
 
@@ -142,7 +142,7 @@ proof fn sliver_is_near(
     and run.has(edited, index)
   claim is_near(before, block, index, minutes + paint.min_minutes)
 
-  begins_no_sliver(before, run, paint)
+  runs.begins_no_sliver(before, run, paint)
   (earlier, later) = (edited.previous(run.start), edited.later(run.start, run.length))
   prove every changed in [run.start, earlier, later] {
     before.minutes_between(changed, index) <= paint.min_minutes
@@ -161,13 +161,4 @@ proof fn sliver_is_near(
 proof fn no_shortcut(week: Week, a: Int, b: Int, c: Int) {
   require 0 <= a < week.slots.size, 0 <= b < week.slots.size, 0 <= c < week.slots.size
   claim week.minutes_between(a, c) <= week.minutes_between(a, b) + week.minutes_between(b, c)
-}
-
-// In a week with no sliver, paint that begins at a short run's start goes on past its end.
-proof fn begins_no_sliver(week: Week, run: runs.Run, paint: Paint) {
-  require runs.has_no_sliver(week, paint)
-  require run.fits(week) and run.length * week.slot_minutes < paint.min_minutes
-  claim week.slots[run.start] != paint.name
-    or week.slots[week.previous(run.start)] == paint.name
-    or week.slots[week.later(run.start, run.length)] == paint.name
 }
