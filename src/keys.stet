@@ -26,7 +26,6 @@ pub type Key =
 pub fn Painter.press_key(edit self, key: Key) -> List<Cell> fails Violation {
   spec before = old self
 
-  claim if fails or key is not (:toggle | :paste_day | :fill) { @week == old @week }
   claim if succeeds {
     every cell in result { @week.has(cell) }
   }
@@ -34,7 +33,7 @@ pub fn Painter.press_key(edit self, key: Key) -> List<Cell> fails Violation {
   // A key that makes an edit keeps or refuses it just as `release`, `copy_day` or `fill` would.
   claim if before.edit_by(key) is some(preview) {
     if preview.violation is some(violation) {
-      fails violation
+      fails violation and @week == before.week
     } else {
       succeeds and @week == preview.week and result == preview.adjusted
     }

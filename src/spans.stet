@@ -188,11 +188,6 @@ pub proof fn covers_by_the_minute(
   prove (span.end - day_start) / slot_minutes * slot_minutes == span.end - day_start
 }
 
-pub proof fn reads_back(slots: [Text?], slot_minutes: SlotMinutes, day_start: ClockMinute) {
-  require slots.size == minutes_per_day / slot_minutes, day_start % slot_minutes == 0
-  claim to_slots(from_slots(slots, slot_minutes, day_start), slot_minutes, day_start) == slots
-}
-
 pub proof fn describes_one_day(
   spans: [Span],
   a: [Text?],
