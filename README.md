@@ -1,14 +1,23 @@
 # weekpaint
 
-Lets someone paint repeating weekly hours with drags or keys, as for a thermostat, opening hours or a meeting poll. You choose the slot size, the kinds of paint and the limits, pass in the user's input, and draw the grid. The package keeps the week within the limits, and returns it with a compact summary. It does no input or output itself.
+This package lets someone paint repeating weekly hours with drags or keys, as for a thermostat, opening hours or a meeting poll. You set the rules, pass in the user's input and draw the grid. The package keeps the week within your rules, and gives you a compact summary to show or save. It does no input or output itself.
 
 Add it with `stet add PATH/TO/weekpaint local/weekpaint`.
 
+## How painting works
+The week is a grid of seven days, each cut into equal *slots*. A *cell* is one slot of one day, and is either empty or holds a *paint*, such as "warm".
+
+A *stroke* is one drag, and covers the rectangle from the cell that was pressed to the cursor. If that first cell already has the chosen paint, the stroke erases every kind of paint, and otherwise it paints. It passes over any times that you've *blocked*. The other two edits copy a day and fill the week's empty time.
+
+A *run* is an unbroken stretch of one paint, even across midnight or the week's end. A paint can have a minimum length, though an empty gap has none, and a run that's too short is a *sliver*. By default, a stroke's own sliver grows until it's long enough, and any other is erased. The cells that this changes are reported as *adjusted*. An edit that would still break a rule is refused as a whole, with a `Violation` that you can show to the user.
+
+## Painting and saving a week
 ```stet
 import json
 import local/weekpaint { BlockedTime, Cell, Day, Paint, Painter, Rules, Summary }
 
 fn main() {
+  // Set the rules. The first paint is the chosen one at the start.
   rules = Rules {
     slot_minutes: 30,
     paints: [Paint { name: "warm", min_minutes: 60 }, Paint { name: "eco" }],
@@ -16,88 +25,135 @@ fn main() {
     max_daily_changes: 6,
   }
 
+  // Pass in a drag, which starts at 06:30, goes too far and comes back.
   var painter = Painter.new(rules)
-  painter.press(Cell { day: :monday, slot: 13 })  // 06:30
-  painter.drag(Cell { day: :sunday, slot: 30 })   // Draw painter.preview().week after each move.
+  painter.press(Cell { day: :monday, slot: 13 })
+  painter.drag(Cell { day: :sunday, slot: 30 })
   painter.drag(Cell { day: :friday, slot: 16 })
+
+  // Draw the preview. A real program does this after each move.
+  preview = painter.preview()
+  for day in rules.columns() {
+    marks = preview.week.day(day).map(paint => if paint is none { "." } else { "#" })
+    Console.print("{day.short_name} {marks.join("")}")
+  }
+
+  // Keep the stroke, and give Sunday the same hours.
   _ = painter.release() catch violation { Console.print("Refused: {violation}") }
   _ = painter.copy_day(:monday, [:sunday]) catch violation { Console.print("Refused: {violation}") }
 
+  // Save the week, and open it again.
   saved = json.encode(painter.summary())
   reopened = Painter.open(rules, Summary.from_json(saved))
   for line in reopened.summary().lines() { Console.print(line) }
 }
 ```
-That prints `Mon-Fri, Sun: 06:30-08:30 warm`.
+It prints the preview, and then the week that it opened.
+```text
+Mon .............####...............................
+Tue .............####...............................
+Wed .............####...............................
+Thu .............####...............................
+Fri .............####...............................
+Sat ................................................
+Sun ................................................
+Mon-Fri, Sun: 06:30-08:30 warm
+```
+A preview shows what a release would do. It has the `week` to draw, the `adjusted` cells, and any `violation` that would refuse the stroke. To find the cell under a pointer, even one that has left the grid, call `rules.nearest_cell(column, row)`.
 
-demo/main.stet is a whole editor for the terminal, with a mouse and keys. Build it with `stet build demo/main.stet -o tmp/demo`, and run tmp/demo, or `tmp/demo 06:00` for days that start then.
+demo/main.stet is a whole editor for the terminal. Build it with `stet build demo/main.stet -o tmp/demo`, and run tmp/demo, or `tmp/demo 06:00` for days that start then.
 
-## Rules
+## What's proved, and what's only tested
+What's proved holds with any rules, and after any calls. The claims are on the functions in src/, and the laws that follow from them are in src/laws/.
+
+**Rules.** It's proved that a painter has the rules that it was given, and that no call changes them. No call or preview changes a blocked slot. A slot is blocked exactly when it holds a blocked time, whenever the day starts. Minimum lengths and the limit on changes are checked on every edit and when a week is opened. It's proved that this check is exact, and that no week is kept without passing it.
+
+**Edits.** It's proved that a stroke, a copy or a fill keeps exactly its preview, or else fails with the preview's violation and leaves the week alone. One that keeps the limits is accepted as it was drawn, and one that's only over the limit on changes is refused and never trimmed. The adjusted cells are just those that differ from the drawing, each listed once, in order from Monday. These are proved too:
+- A stroke's first cell decides whether it paints or erases. One that wanders ends like one that went straight to its last cell, and nothing of it is kept before its release.
+- A copy never changes its source day.
+- A fill that succeeds paints each empty slot that isn't blocked, unless that would make a sliver. No fill changes a painted slot. It leaves the cursor, the chosen paint, the marked day and any stroke alone. Filling a full week succeeds and changes nothing, and a second fill straight after the first changes nothing either.
+- Each key makes the move or edit that it stands for. A stroke that's made with keys ends like a dragged one, and `:cancel` leaves nothing of it.
+
+**Slivers.** It's proved that only a sliver gets a cell adjusted, and that each one grows, gives way or is erased as the table under [Slivers](#slivers) says. Erasing spares blocked slots and a copy's source day. A sliver only grows into cells that are less than its minimum length away. Beyond a stroke's rectangle or a copy's target days, a cell only changes if it's within the minimum length of the paint that it had, plus that of a paint that grows.
+
+Three things are only tested: which side a sliver grows on, that it stops as soon as it's long enough, and that with `:grow` or `:drop` nothing but blocked paint gets a stroke refused over a sliver. For those, weekpaint.tests compares the package with a plain model after every call of generated sessions, with slots from half an hour to a day.
+
+**Saving and opening.** It's proved that a summary expands back to exactly the painted week, and reads back from its JSON. Each day is in one group, and two days share one exactly when they match. A group's spans are in order, and no two could be one. If a summary opens, each minute of the calendar week has just the paint that was saved, whatever the two day starts and slot sizes. `from_json` accepts just the files that `json.decode` does, and reads them the same.
+
+It's only tested what the JSON and the lines say, what order the groups are in, and that a summary reads back from inside your own JSON.
+
+**Times.** It's proved that `cell_holding` and `start_of` find the right cell and time, and that `with_day_start` accepts exactly the valid day starts.
+
+**Errors.** It's proved that a `Violation` or a `SummaryError` names a real fault, and that `open` reports an unknown paint before any other fault, unless its group has no days. It's only tested how errors are worded, including their clock times, and which unknown paint or bad saved span is named.
+
+**Panics.** It's proved that every call ends, and that none panics unless it runs out of memory or is given an invalid value, such as a cell past the day's end. It's only tested that the checks [listed below](#if-your-program-mustnt-panic) are enough for an importer.
+
+**Speed and memory.** These are only tested. With a slot for every minute, test/largest.stet previews a stroke over the whole week in a millisecond or two. `open` refuses a long, unknown name without filling memory. But it takes time for each slot of each span, so limit the size of a summary from outside. With one-minute slots, a megabyte of repeated spans takes about 4 seconds.
+
+## Reference
+### Rules
 | Field | What it says |
 |-|-|
-| `slot_minutes` | The length of a slot, which has to divide 24 hours. |
-| `paints` | Each kind's `name`, and the `min_minutes` that a run of it has to last. A run across midnight, the day start or the week's end is one run. |
-| `blocked` | Times that can't be changed, by calendar day and in minutes from midnight, whenever the day starts. One that ends before it starts goes on into the next day. Its `start` has to be less than 1440 and differ from its `end`, so a whole day is 0 to 1440, which is the default. A slot is blocked if any part of it is. |
-| `max_daily_changes` | How often a grid day may switch between paints, or between paint and empty. A change exactly at the day start belongs to the day that starts then. There's no limit by default. |
-| `slivers` | What happens to a run that an edit leaves too short. See below. |
-| `first_day` | The grid's first column. It's Monday by default. |
-| `day_start` | When each grid day starts, in minutes from midnight. It's 0 by default, and has to be less than 1440 and on a slot boundary. |
+| `slot_minutes` | This is the length of a slot, which has to divide 24 hours. |
+| `paints` | Each has its own `name`, and the `min_minutes` that a run of it has to last. There has to be at least one. |
+| `blocked` | These times can't be changed. Each has calendar `days`, and a `start` and an `end` in minutes from midnight, which are 0 and 1440 by default. The `start` has to be less than 1440 and differ from the `end`. If it's the later one, the time goes on into the next day. A slot is blocked if any part of it is. |
+| `max_daily_changes` | This limits how often a day may switch between paints, or between paint and empty. A change at the day start belongs to the day that starts then. There's no limit by default. |
+| `slivers` | This says what happens to a run that an edit leaves too short. |
+| `first_day` | This is the grid's first column, which is Monday by default. |
+| `day_start` | Each day of the grid starts this many minutes after midnight. It's 0 by default, and has to be less than 1440 and on a slot boundary. |
 
-There has to be a paint, and each needs its own name. A value that its field can't hold panics, so check settings from outside first, as with `SlotMinutes.of(n)`, `Paints.of(list)` and `rules.with_day_start(n)`. Each returns none for a bad one.
+A value that its field can't hold panics, so check settings from outside first, as the last section shows.
 
-| `slivers` | A stroke's own paint is too short | A stroke cuts a run too short, or a copy makes one |
-|-|-|-|
-| `:grow` (the default) | It grows to its minimum. If it has no room, it's dropped. | That run is erased. |
-| `:drop` | It gives way to what was there before. | That run is erased. |
-| `:refuse` | The edit is refused. | The edit is refused. |
+### Slivers
+| `slivers` | A stroke's own paint is too short | A stroke cuts a run too short, or a copy makes one | A gap is too short to fill |
+|-|-|-|-|
+| `:grow` (the default) | It grows to its minimum. If blocked slots leave it no room, it gives way. | That run is erased. | It stays empty. |
+| `:drop` | It gives way to what was there before. | That run is erased. | It stays empty. |
+| `:refuse` | The stroke is refused. | The edit is refused. | The fill is refused. |
 
-A fill never covers paint, so its slivers can't grow. With `:grow` or `:drop`, a gap that would be too short stays empty and is listed as adjusted. With `:refuse`, the fill is refused.
+### Overnight hours
+A *grid day* lasts 24 hours from `day_start`, and is named for the calendar day on which it starts. With `day_start: 6 * 60`, slot 0 begins at 06:00, and Sunday runs into Monday morning. A bar's week is then one stroke, and the one line `Mon-Sat: 18:00-02:00 open`.
 
-## Overnight hours
-A grid day lasts 24 hours from `day_start`, and is named for the calendar day on which it starts. With `day_start: 6 * 60`, slot 0 begins at 06:00, and Sunday runs into Monday morning. A bar's week is then one stroke, and the one line `Mon-Sat: 18:00-02:00 open`.
+Cells, edits, keys, a summary's groups and `:too_many_changes` use grid days. Blocked times and `:too_short` use calendar days and clock times. A summary splits runs at the day start. Its lines give clock times, and mark a span that begins on the next calendar day, as in `Sun: 22:00-01:00 open, 02:00-04:00 open (next day)`.
 
-Cells, strokes, keys, copies, a summary's groups and `:too_many_changes` use grid days. Blocked times and `:too_short` use calendar days and clock times. A summary splits runs at the day start. Its lines give clock times, and mark a span that begins on the next calendar day, as in `Sun: 22:00-01:00 open, 02:00-04:00 open (next day)`.
-
-## Calls
+### Calls
 | Call | What it does |
 |-|-|
-| `Painter.new(rules)`, `Painter.open(rules, summary)` | Starts with an empty week, or a saved one. If that was saved with another day start, each paint keeps its calendar day and clock time. `open` fails if it has an unknown paint, doesn't fit the slots or breaks a limit by the new grid days. An unknown paint is reported first. If its own day start is inside a slot, the error's `misfit_day_start()` returns that. Use it, and not `expand`, for a summary from outside, since it checks the names before they're copied into slots. |
-| `choose(name)` | Chooses the paint. It starts as the first. |
-| `press(cell)` | Starts a stroke. It erases if that cell has the chosen paint, and otherwise paints. |
-| `drag(cell)` | Moves the cursor, which is the stroke's far corner. |
-| `block()` | Returns the rectangle that the stroke covers. |
-| `preview()` | Returns the `week` to draw, the cells that were `adjusted` for slivers, and any `violation` that would refuse the stroke. |
-| `release()`, `cancel()` | Keeps the stroke, or drops it. |
-| `copy_day(source, targets)` | Makes other days match one. `preview_copy` shows the result first. |
-| `fill()` | Gives the chosen paint to all of the week's empty time that isn't blocked. It happens once, so time that's erased later stays empty. `preview_fill` shows the result first. |
-| `press_key(key)` | Does the same jobs from the keyboard. Bind your keys to `:earlier`, `:later`, `:previous_day`, `:next_day`, `:day_start`, `:day_end`, `:toggle` (start or release a stroke), `:cancel`, `:next_paint`, `:copy_day`, `:paste_day` and `:fill`. |
-| `week.get(cell)`, `week.day(day)`, `week.changes_on(day)` | Reads `painter.week`, or a preview's. A slot is a paint's name, or none. |
-| `week.cell_holding(time)`, `week.start_of(cell)` | Finds the cell that holds a `CalendarTime { day, minute }`, or the one at which a cell begins. |
-| `summary()` | Returns the `day_start`, and `groups` of matching `days`, each with its `spans` of minutes. It can be saved as JSON. Its `lines()` are for people, and `expand(slot_minutes)` returns the week, with that day start. |
-| `Summary.from_json(text)` | Reads a saved summary, or fails with a `json.Error` that says where it's wrong and why. |
-| `rules.columns()`, `rules.is_blocked(cell)`, `rules.nearest_cell(column, row)` | Helps to draw the grid, and to find the cell for a pointer, even one that has left it. |
+| `Painter.new(rules)`, `Painter.open(rules, summary)` | These start with an empty week, or a saved one. |
+| `choose(name)` | It chooses the paint. |
+| `press(cell)`, `drag(cell)` | These start a stroke, and move the cursor. |
+| `block()`, `preview()` | These return the stroke's rectangle, and what a release would do. |
+| `release()`, `cancel()` | These keep the stroke, or drop it. |
+| `copy_day(source, targets)` | It makes other days match one. `preview_copy` shows the result first. |
+| `fill()` | It gives the chosen paint to the week's empty time, once, so time that's erased later stays empty. `preview_fill` shows the result first. |
+| `press_key(key)` | It does the same jobs from the keyboard. Bind your keys to `:earlier`, `:later`, `:previous_day`, `:next_day`, `:day_start`, `:day_end`, `:toggle` (which starts or releases a stroke), `:cancel`, `:next_paint`, `:copy_day` (which marks the cursor's day), `:paste_day` and `:fill`. |
+| `summary()` | It returns the `day_start`, and `groups` of matching `days` with their `spans`. Its `lines()` are for people, and its `expand(slot_minutes)` returns the week with that day start. |
+| `week.get(cell)`, `week.day(day)`, `week.changes_on(day)` | These read `painter.week`, or a preview's. A slot is a paint's name, or none. |
+| `week.cell_holding(time)`, `week.start_of(cell)` | These convert between a cell and a `CalendarTime { day, minute }`. |
+| `rules.columns()`, `rules.is_blocked(cell)` | These give the days in the grid's order, and say whether a cell is blocked. |
 
-`release`, `copy_day`, `fill` and `press_key` return the cells that were adjusted, or fail with a `Violation` that can be shown to the user. Passing a cell whose slot is past the day's end is a bug in the caller, and panics. A Painter is an ordinary value, so for undo, keep a copy from before the edit, and call its `cancel()` in case a stroke was under way.
+`release`, `copy_day`, `fill` and `press_key` return the adjusted cells, or fail with a `Violation`. A Painter is an ordinary value, so for undo, keep a copy from before the edit, and call its `cancel()` in case a stroke was under way.
 
-## The saved form
-JSON is the only saved form. Write it with `json.encode(summary)`, and read it with `Summary.from_json`. This is the bar's week.
+### Saved weeks
+JSON is the only saved form. This is the bar's week.
 ```json
 {"day_start":360,"groups":[
   {"days":["monday","tuesday","wednesday","thursday","friday","saturday"],
    "spans":[{"start":1080,"end":1560,"paint":"open"}]},
   {"days":["sunday"],"spans":[]}]}
 ```
-- `day_start` is in minutes from midnight, from 0 to 1439. It's left out if it's 0.
-- A span's paint lasts from `start` up to `end`, on each of its group's `days`. Both are minutes from the midnight that begins that calendar day, so don't add `day_start` to them. From 1440 on, they're on the next calendar day, which after Sunday is Monday. So Saturday's 1560 is Sunday 02:00.
-- Each span is within `day_start` to `day_start + 1440`, and ends after it starts. Building a `Summary` that breaks this panics, so change one with `Summary { ..saved, groups }`, which keeps its day start.
-- `from_json` names the first bad span in the file, and its `start` before its `end`. A time outside its day is told that day's range, as in `"groups[0].spans[1].end": must be 0 to 1440`. A span that's within its day, but backward or empty, is told `"groups[0].spans[0]": must end after it starts`.
-- A summary can also go inside your own JSON: as a field, flattened, or as a case with or without a tag. `json.decode` refuses the same summaries as `from_json`, but its reasons are vaguer.
-- If you've recorded a saved type that holds a `Summary`, `stet check` may ask you to confirm once after an update that it's read the same, which it is.
+`day_start` is from 0 to 1439, and is left out if it's 0. A span lasts from `start` up to `end` on each of its group's days. Both count from that calendar day's midnight, so don't add `day_start` to them. From 1440 on they're on the next day, so Saturday's 1560 is Sunday 02:00, and Sunday's is Monday 02:00.
 
-## If your program mustn't panic
+Each span has to be within `day_start` to `day_start + 1440`, and end after it starts. Building a `Summary` that breaks this panics, so change one with `Summary { ..saved, groups }`, which keeps its day start. `Summary.from_json` fails with a `json.Error` that names the first bad span, and its `start` before its `end`. It says, for example, `"groups[0].spans[1].end": must be 0 to 1440`, or for a backward or empty span within its day, `"groups[0].spans[0]": must end after it starts`.
+
+`Painter.open` fails if the week has an unknown paint, or breaks a limit by the new grid days. Like `expand`, it also fails if a day is in two groups, two paints overlap, or a span starts or ends inside a slot. If the saved day start is inside a slot, the error's `misfit_day_start()` returns it. Use `open` and not `expand` for a summary from outside, since it checks the names before they're copied into slots.
+
+A summary can also go inside your own JSON as a field, flattened, or as a case with or without a tag, though `json.decode` gives vaguer reasons. If you've recorded a saved type that holds one, `stet check` may ask you once after an update to confirm that it's read the same, which it is.
+
+### If your program mustn't panic
 A program that says `must not panic` needs no check for values that it writes out, as the example does. Nor does it need one to read a painter's own cells from its week or a preview's. Those are the cursor, a stroke's first cell, its block, adjusted cells, and what `painter.rules.nearest_cell` and `week.cell_holding` return.
 
-These are all the checks that it needs, for values that it doesn't know.
+These are all the checks that it needs for values that it doesn't know, and test/importer.stet makes each one. The `of` calls and `with_day_start` return none for a bad value.
 
 | To | Check first |
 |-|-|
@@ -112,39 +168,3 @@ These are all the checks that it needs, for values that it doesn't know.
 | Build a `Span` | `start < end` |
 | Build a `Summary`, or change its day start | `span.is_in_day(day_start)`, for each span |
 | Use any other cell in `press`, `drag`, `get`, `start_of` or `is_blocked`, as an index of `week.day(day)`, or in a `Preview` that you build. That includes one from another painter, or one that was stored or passed apart from its own | `week.has(cell)` |
-
-## What's proved
-These hold with any rules, and after any calls.
-- A painter has the rules that `new` or `open` was given, and no call changes them. No call or preview changes a blocked slot. Whenever the day starts, a slot is blocked exactly when it holds a blocked calendar day and minute.
-- If a summary opens, each minute of the calendar week has just the paint that its spans give it. So opening a painter's summary never moves its hours, whatever the two day starts and slot sizes.
-- `cell_holding` finds the cell that holds a time, and `start_of` the time at which a cell begins. `with_day_start` accepts exactly the valid day starts.
-- A stroke that has wandered and shrunk is the same as one that went straight to its last cell, and nothing of it is kept before it's released.
-- A stroke's first cell decides whether it paints or erases. Each cell of its preview is as it was drawn unless it's listed as adjusted, and releasing keeps exactly that preview. Adjusted cells are on the grid, and each is listed once, in order from Monday.
-- A stroke, a copy or a fill that keeps the limits is accepted just as it was drawn. One that's only over the limit on changes is refused, and never trimmed. One that's refused leaves the week as it was.
-- A cell is only adjusted because of a sliver, and with `:refuse` none is.
-- With `:grow`, a sliver of the stroke's own paint grows to its minimum, and only takes cells that are less than that length away. With `:drop`, or if blocked slots leave it no room, it gives way to what was there. With either setting, any other sliver is erased, apart from its blocked slots and any part on a copy's source day.
-- A stroke or a copy stays close to where it's made. Outside its block or its target days, a cell can only change if it's no further away than the minimum length of the paint that it had. A stroke that grows can reach further, by its own paint's minimum.
-- A copy never changes its source day.
-- A fill never changes a slot that has paint. If every slot is painted or blocked, it succeeds and changes nothing.
-- A fill that succeeds gives the chosen paint to each empty slot that isn't blocked, unless that would make a sliver. Such a slot stays empty, and is listed as adjusted. The whole fill is refused if it puts any day over the limit on changes, or with `:refuse` if it makes a sliver.
-- A fill keeps exactly its preview, and leaves the cursor, the chosen paint, the marked day and any stroke alone. Filling again straight away with the same paint changes nothing.
-- Each key moves the cursor, or makes the edit, that it stands for. A stroke that's made with keys ends just like one that's dragged between the same cells, and `:cancel` leaves nothing of it.
-- A `Violation` names a real fault: a run that's too short and when it starts, a grid day that's over the limit, or a paint that the rules don't have. A refused edit fails with the violation that its preview showed.
-- A `SummaryError` names a real fault too: a day that's in two groups, a span that starts or ends inside a slot or overlaps another paint, or a day start that's inside a slot.
-- If a group that has days has an unknown paint, `open` fails with an unknown paint, whatever else is wrong.
-- A summary's JSON reads back as the same summary. `from_json` accepts just the files that `json.decode` does, and reads them the same.
-- A summary expands back to exactly the painted week. Each day is in one group, and two days share a group exactly when they match. A group's spans are in order, and no two of them could be one.
-- Every call ends. None panics unless it runs out of memory, or is given a cell past the day's end or an invalid value, such as `Rules` with no paint or a slot size that doesn't divide the day. A program that imports the package can say `must not panic`, as the one in test/importer.sh does.
-
-Minimum lengths and the limit on changes are checked on every edit, and when a week is opened. It's proved that this check is exact, across the day start and the week's end too, and that no week is kept without passing it.
-
-## What's only tested
-- Which side a sliver grows on, and that it stops as soon as it's long enough. It's also only tested that, with `:grow` or `:drop`, nothing but blocked paint gets a stroke refused over a sliver.
-- A summary's JSON: what's written, which span is named when it's refused and why, and that it reads back from inside your own JSON.
-- Which of several unknown paints is named.
-- That the checks above are enough for a program that mustn't panic. test/importer.sh makes each of them, and test/readme.sh releases the example.
-- What a summary's lines say, the order of its groups, and the wording of errors, including the clock times in them.
-- Speed. test/largest.stet tries a slot for every minute, where an optimized build previews a stroke over the whole week in a millisecond or two. Opening a summary takes time for each slot of each span, even where they overlap, so limit the size of one from outside. With one-minute slots, a megabyte of repeated spans takes about 4 seconds.
-- That `open` refuses a long, unknown name without filling memory.
-
-How slivers grow is compared with a plain model in weekpaint.tests, after every call of generated sessions. Those have slots from half an hour to a day, any day start, saving and opening at another, up to four paints, minimums and blocked times that end inside a slot, keys, fills, and calls in the middle of a stroke.

@@ -2,11 +2,13 @@
 # Releases README.md's example under `must not panic`, and compares what it prints with README.md.
 . test/new_app.sh
 
+block() { sed -n '/^```'"$1"'$/,/^```$/p' "$package/README.md" | grep -v '^```'; }
+
 {
   printf 'must not panic\n\n'
-  sed -n '/^```stet$/,/^```$/p' "$package/README.md" | grep -v '^```'
+  block stet
 } > src/main.stet
-sed -n 's/^That prints `\(.*\)`\.$/\1/p' "$package/README.md" > "$work/expected"
+block text > "$work/expected"
 
 stet release --no-tests -o "$work/out/example"
 "$work/out/example" | diff "$work/expected" -
