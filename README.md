@@ -148,7 +148,7 @@ Each span has to be within `day_start` to `day_start + 1440`, and end after it s
 
 `Painter.open` fails if the week has an unknown paint, or breaks a limit by the new grid days. Like `expand`, it also fails if a day is in two groups, two paints overlap, or a span starts or ends inside a slot. If the saved day start is inside a slot, the error's `misfit_day_start()` returns it. Use `open` and not `expand` for a summary from outside, since it checks the names before they're copied into slots.
 
-A summary can also go inside your own JSON as a field, flattened, or as a case with or without a tag, though `json.decode` gives vaguer reasons. If you've recorded a saved type that holds one, `stet check` may ask you once after an update to confirm that it's read the same, which it is.
+A summary can also go inside your own JSON as a field, flattened, or as a case with or without a tag, though `json.decode` gives vaguer reasons. If you've recorded a saved type that holds one, or holds `Rules`, you may have to run `stet accept` once after an update, and confirm that it's read the same, which it is.
 
 ### If your program mustn't panic
 A program that says `must not panic` needs no check for values that it writes out, as the example does. Nor does it need one to read a painter's own cells from its week or a preview's. Those are the cursor, a stroke's first cell, its block, adjusted cells, and what `painter.rules.nearest_cell` and `week.cell_holding` return.
